@@ -1,0 +1,82 @@
+// How the chick's body moves between strokes: falling, gliding, and bumping into rocks.
+import ./rock { Contact, Rock, nearest_contact }
+import ./vector { Vector, heading, up }
+
+// The body is two balls, the chest and the rump, each this far from its middle.
+pub const half_length = 17.0
+pub const radius = 24.0
+
+const gravity = 900.0
+const kilograms = 4.0
+const steepest_pitch = 1.25
+
+// `pitch` is in radians, and is above zero when the chest is higher than the rump. `spin` is how
+// fast it's changing.
+pub data Body { position: Vector, velocity: Vector = Vector {}, pitch: F64 = 0.0, spin: F64 = 0.0 }
+
+pub fn Body.chest(self) -> Vector { @position + heading(@pitch) * half_length }
+pub fn Body.rump(self) -> Vector { @position - heading(@pitch) * half_length }
+
+// The work of a stroke, in whole joules. It's the energy of the change that the stroke really made
+// to the body's motion, so a feeble flap or a kick at thin air counts for little.
+pub fn work_between(before: Body, after: Body) -> Size {
+  shove = (after.velocity - before.velocity).length() / 100.0
+  swing = (after.spin - before.spin) * half_length / 100.0
+  (kilograms * (shove * shove + swing * swing) / 2.0).round().to_int_clamped(0, Size.largest())
+}
+
+// With the wings folded, the air only slows the body down.
+pub fn Body.fall(edit self, seconds: F64) {
+  @settle(seconds, pitch: -0.1, stiffness: 9.0)
+  @drift(seconds, drag: 0.00045)
+}
+
+// Spread wings push back on the air that meets them from below. So a dive turns height into speed,
+// and a raised chest turns speed into height. `span` is 1 for a hatchling.
+pub fn Body.glide(edit self, seconds: F64, span: F64, updraft: F64) {
+  airflow = @velocity - up * updraft
+  lift = heading(@pitch).perpendicular()
+  pressure = max(-airflow.dot(lift), 0.0)
+  grip = span * (4.5 + 0.028 * airflow.length())
+  @velocity += lift * (pressure * min(grip * seconds, 1.0))
+
+  // A slow glide drops its nose to pick up speed.
+  slowness = (1.0 - @velocity.x / 330.0).clamp(0.0, 1.0)
+  @settle(seconds, pitch: -0.11 / span - 0.3 * slowness, stiffness: 22.0)
+  @drift(seconds, drag: 0.0009 / span)
+}
+
+// Swings the body back toward `pitch`, like a weather vane.
+fn Body.settle(edit self, seconds: F64, pitch: F64, stiffness: F64) {
+  @spin += ((pitch - @pitch) * stiffness - @spin * 6.0) * seconds
+  @pitch = (@pitch + @spin * seconds).clamp(-steepest_pitch, steepest_pitch)
+}
+
+fn Body.drift(edit self, seconds: F64, drag: F64) {
+  @velocity.y -= gravity * seconds
+  @velocity *= 1.0 / (1.0 + drag * @velocity.length() * seconds)
+  @position += @velocity * seconds
+}
+
+// Moves the body out of any rock that it has sunk into, and returns whether it's standing on one.
+pub fn Body.collide(edit self, seconds: F64, rocks: [Rock]) -> Bool {
+  var is_standing = false
+  for end in [half_length, -half_length] {
+    ball = @position + heading(@pitch) * end
+    contact = nearest_contact(rocks, ball, radius) else continue
+    @bump(contact)
+    is_standing = is_standing or contact.normal.y > 0.7
+  }
+
+  if is_standing {
+    @velocity.x *= 1.0 / (1.0 + 3.2 * seconds)
+    @settle(seconds, pitch: 0.0, stiffness: 90.0)
+  }
+
+  is_standing
+}
+
+fn Body.bump(edit self, contact: Contact) {
+  @position += contact.normal * (radius - contact.distance)
+  @velocity -= contact.normal * min(@velocity.dot(contact.normal), 0.0)
+}
