@@ -46,6 +46,12 @@ pub fn Body.glide(edit self, seconds: F64, span: F64, updraft: F64) {
   @drift(seconds, drag: 0.0009 / span)
 }
 
+// The river holds the body at its surface, and soon stops it.
+pub fn Body.float(edit self, seconds: F64) {
+  @velocity.y += (gravity - @position.y * 160.0) * seconds
+  @velocity *= 1.0 / (1.0 + 11.0 * seconds)
+}
+
 // Swings the body back toward `pitch`, like a weather vane.
 fn Body.settle(edit self, seconds: F64, pitch: F64, stiffness: F64) {
   @spin += ((pitch - @pitch) * stiffness - @spin * 6.0) * seconds

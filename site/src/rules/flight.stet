@@ -1,0 +1,165 @@
+// One day's flight. Every press and release goes through here, and is written in the flight's log.
+import ./body { Body, work_between }
+import ./canyon { Layout }
+import ./chick { Chick }
+import ./growth { Build, Halves }
+import ./rock { Rock }
+import ./vector { Vector }
+
+pub const ticks_per_second = 120
+pub const daylight_seconds = 90
+const tick = 1.0 / F64(ticks_per_second)
+
+const ticks_to_climb_out = 84
+const feather_range = 62.0
+
+// Anything that can be held down. Several can be down at once, and each has its own flap and kick.
+pub type Button = key(Text) | pointer(Int)
+
+// A kick is a `swing` in midair, and a `spring` from the spot of rock that the paws touched.
+pub type Move = flap | swing | spring(Vector)
+
+pub data Stroke { move: Move, work: Size, seconds: F64, position: Vector }
+
+pub fn Stroke.is_flap(self) -> Bool { @move is :flap }
+pub fn Stroke.is_kick(self) -> Bool { @move is :swing | :spring(_) }
+
+pub type Outcome = arrived | benighted
+pub type Happening = caught_feather(Vector) | splashed | climbed_out
+
+pub type Flight {
+  pub readonly layout: Layout,
+  pub readonly rocks: List<Rock>,
+  pub readonly chick: Chick,
+  pub readonly feathers_left: List<Vector>,
+  pub readonly held: Set<Button> = Set(),
+  pub readonly strokes: List<Stroke> = [],
+  pub readonly ticks: Size = 0,
+  pub readonly dunkings: Size = 0,
+  ticks_in_water: Size = 0,
+}
+  // Every flap has had its one kick, apart from those whose buttons are still down.
+  claim @strokes.count(s => s.is_flap()) == @strokes.count(s => s.is_kick()) + @held.size
+
+pub fn Flight.new(layout: Layout, build: Build) -> Flight {
+  claim result.strokes.is_empty() and identical(result.chick.build, build)
+
+  chick = Chick { body: Body { position: layout.start() }, build, is_standing: true }
+  Flight { layout, rocks: layout.rocks(), chick, feathers_left: layout.feathers }
+}
+
+// Flaps once. A button that's already down isn't being pressed, so a key's repeats do nothing.
+pub fn Flight.press(edit self, button: Button) -> Stroke? {
+  claim @held.has(button)
+  claim (result is none) == old @held.has(button)
+  claim if result is none { identical(self, old self) }
+  claim if result is some(stroke) {
+    stroke.is_flap()
+      and stroke.work == work_between(old @chick.body, @chick.body)
+      and identical(@strokes, old @strokes + [stroke])
+  }
+
+  if @held.has(button) { return none }
+  before = @chick.body
+  @chick.flap()
+  stroke = record(:flap, before, @chick.body, @ticks)
+  @held.add(button)
+  @strokes.push(stroke)
+  stroke
+}
+
+// Kicks once. A button that isn't down can't be released.
+pub fn Flight.release(edit self, button: Button) -> Stroke? {
+  spec paws_touch = any rock in old @rocks {
+    rock.contact(old @chick.body.rump(), old @chick.reach()) is not none
+  }
+
+  claim not @held.has(button)
+  claim (result is none) == not old @held.has(button)
+  claim if result is none { identical(self, old self) }
+  claim if result is some(stroke) {
+    stroke.is_kick()
+      and (stroke.move is :spring(_)) == paws_touch
+      and stroke.work == work_between(old @chick.body, @chick.body)
+      and identical(@strokes, old @strokes + [stroke])
+  }
+
+  claim paws_touch or identical(@chick.body.velocity, old @chick.body.velocity)
+
+  if not @held.has(button) { return none }
+  before = @chick.body
+  move: Move = if @chick.kick(@rocks) is some(contact) { :spring(contact.point) } else { :swing }
+  stroke = record(move, before, @chick.body, @ticks)
+  @held.swap_remove(button)
+  @strokes.push(stroke)
+  stroke
+}
+
+fn record(move: Move, before: Body, after: Body, ticks: Size) -> Stroke {
+  Stroke {
+    move,
+    work: work_between(before, after),
+    seconds: F64(ticks) * tick,
+    position: after.position,
+  }
+}
+
+// The joules that each half has put in so far.
+pub fn Flight.work(self) -> Halves {
+  claim result.eagle == @strokes.sum(s => if s.move is :flap { s.work } else { 0 })
+  claim result.lion == @strokes.sum(s => if s.move is :flap { 0 } else { s.work })
+
+  var work = Halves {}
+  for stroke in @strokes {
+    if stroke.is_flap() { work.eagle += stroke.work } else { work.lion += stroke.work }
+  }
+
+  work
+}
+
+pub fn Flight.seconds(self) -> F64 { F64(@ticks) * tick }
+pub fn Flight.is_spread(self) -> Bool { not @held.is_empty() }
+pub fn Flight.feathers_caught(self) -> Size { @layout.feathers.size - @feathers_left.size }
+
+pub fn Flight.outcome(self) -> Outcome? {
+  if @chick.body.position.x >= @layout.finish_line() { return :arrived }
+  if @ticks >= daylight_seconds * ticks_per_second { :benighted } else { none }
+}
+
+// Moves on by one tick, and returns what happened in it.
+pub fn Flight.step(edit self) -> List<Happening> {
+  // Time alone never flaps, kicks or lets go of a button.
+  claim identical(@strokes, old @strokes) and identical(@held, old @held)
+
+  @ticks += 1
+  position = @chick.body.position
+  updraft = @layout.updraft(position)
+  @chick.body.velocity.y -= @layout.downforce(position) * tick
+  @chick.advance(tick, @is_spread(), updraft, @rocks)
+  if updraft > 0.0 { @chick.rest(0.6 * tick) }
+  @catch_feathers() + @swim()
+}
+
+fn Flight.catch_feathers(edit self) -> List<Happening> {
+  position = @chick.body.position
+  index = @feathers_left.find_where(at => at.distance_to(position) < feather_range) else return []
+  @chick.rest(0.12)
+  [:caught_feather(@feathers_left.remove(index))]
+}
+
+// A chick in the river bobs there for a moment, and then starts again from the last ledge.
+fn Flight.swim(edit self) -> List<Happening> {
+  if @ticks_in_water == 0 and @chick.body.position.y > 0.0 { return [] }
+  @ticks_in_water += 1
+  @chick.body.float(tick)
+  if @ticks_in_water == 1 {
+    @dunkings += 1
+    return [:splashed]
+  }
+
+  if @ticks_in_water < ticks_to_climb_out { return [] }
+  @ticks_in_water = 0
+  @chick.body = Body { position: @layout.perch_behind(@chick.body.position.x) }
+  @chick.rest(1.0)
+  [:climbed_out]
+}

@@ -1,0 +1,101 @@
+import ./canyon { Ledge }
+
+const space = Button.key("Space")
+const finger = Button.pointer(1)
+
+// A long nest, then a stone in the river, and a goal that's too far to reach by accident.
+const layout = Layout {
+  nest: Ledge { left: -500.0, right: 150.0, height: 300.0 },
+  ledges: [Ledge { left: 400.0, right: 500.0, height: 30.0 }],
+  goal: Ledge { left: 9000.0, right: 9900.0, height: 100.0 },
+  feathers: [Vector { x: 0.0, y: 420.0 }, Vector { x: 5000.0, y: 800.0 }],
+}
+
+fn hatchling() -> Flight { Flight(layout, Build {}) }
+
+fn Flight.pass(edit self, ticks: Int) -> List<Happening> {
+  var happenings = List<Happening>()
+  for _ in 0..ticks { happenings += @step() }
+  happenings
+}
+
+test "a press flaps once however often it repeats, and its release kicks once" {
+  var flight = hatchling()
+  expect flight.release(space) is none
+  expect flight.press(space)?.move == :flap
+  expect flight.press(space) is none
+  expect flight.release(space)?.move == :spring(Vector { x: -17.0, y: 300.0 })
+  expect flight.release(space) is none
+  expect flight.strokes.size == 2
+}
+
+test "two buttons that overlap each get a flap and a kick" {
+  var flight = hatchling()
+  _ = flight.press(space)
+  _ = flight.press(finger)
+  _ = flight.release(space)
+  expect flight.is_spread()
+  _ = flight.release(finger)
+  expect not flight.is_spread()
+  expect flight.strokes.map(stroke => stroke.is_flap()) == [true, true, false, false]
+}
+
+test "work goes to the half that did it" {
+  var flight = hatchling()
+  _ = flight.press(space)
+  expect flight.work() == Halves { eagle: 19 }
+
+  // Uncoiled legs push 0.35 of 3.3 m/s forward, less 5% for speed, and √0.35 of 3.7 m/s up.
+  _ = flight.release(space)
+  expect flight.work() == Halves { eagle: 19, lion: 12 }
+  _ = flight.pass(600)
+  expect flight.work() == Halves { eagle: 19, lion: 12 }
+}
+
+test "a feather is caught once" {
+  var flight = hatchling()
+  _ = flight.press(space)
+  expect flight.pass(240) == [:caught_feather(Vector { x: 0.0, y: 420.0 })]
+  expect flight.feathers_caught() == 1
+}
+
+test "a chick that falls in the river starts again on the last ledge, rested" {
+  var flight = hatchling()
+  flight.chick.body.position = Vector { x: 800.0, y: 50.0 }
+  flight.chick.puff = 0.0
+  expect flight.pass(240) == [:splashed, :climbed_out]
+  expect flight.chick.body.position.distance_to(Vector { x: 450.0, y: 54.0 }) < 1.0
+  expect flight.dunkings == 1 and flight.chick.puff == 1.0
+}
+
+test "the day ends at the finish line, or else at sunset" {
+  var flight = hatchling()
+  _ = flight.pass(90 * 120 - 1)
+  expect flight.outcome() is none
+  _ = flight.pass(1)
+  expect flight.outcome() == :benighted
+  flight.chick.body.position.x = 9060.0
+  expect flight.outcome() == :arrived
+}
+
+type Input = press(Bool) | release(Bool) | wait(u8)
+
+test "no playing puts the chick inside a rock, or speeds it up by a kick at the air" (
+  inputs: List<Input>,
+) {
+  var flight = hatchling()
+  for input in inputs {
+    before = flight.chick.body
+    match input {
+      :press(is_key) => _ = flight.press(if is_key { space } else { finger })
+      :wait(ticks) => _ = flight.pass(ticks)
+      :release(is_key) => {
+        _ = flight.release(if is_key { space } else { finger })
+        is_near_rock = flight.rocks.any(rock => rock.contact(before.rump(), 70.0) is not none)
+        expect is_near_rock or flight.chick.body.velocity == before.velocity
+      }
+    }
+
+    expect flight.rocks.all(rock => rock.contact(flight.chick.body.position, 0.0) is none)
+  }
+}
