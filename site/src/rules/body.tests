@@ -40,6 +40,14 @@ test "a swinging body gains no forward speed while its wings are folded" (spin: 
   }
 }
 
+test "a body that's knocked backward doesn't glide away tail first" {
+  var body = Body { ..body_at(0.0, 0.0, speed: -300.0), pitch: 0.8 }
+  for _ in 0..120 {
+    body.glide(tick, 1.5, 0.0)
+    expect body.position.x > -50.0
+  }
+}
+
 test "a body that lands on a rock slides to a stop on top of it" {
   rocks = [rock.pillar(0.0, 600.0, 100.0)]
   var body = body_at(50.0, 900.0, speed: 200.0), is_standing = false

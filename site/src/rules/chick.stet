@@ -5,9 +5,9 @@ import ./growth { Build }
 import ./rock { Contact, Rock, nearest_contact }
 import ./vector { Vector, heading, up }
 
-const seconds_to_raise_wings = 0.16
+const seconds_to_raise_wings = 0.17
 const seconds_to_coil_legs = 0.3
-const puff_per_flap = 0.085
+const puff_per_flap = 0.08
 
 // `wind_up`, `coil` and `puff` each run from 0 to 1. Puff is the breath that the wings have left.
 pub data Chick {
@@ -29,14 +29,14 @@ pub fn Chick.foothold(self, rocks: [Rock]) -> Contact? {
 // Beats the wings once. They push at right angles to the back, so a chick with its nose down rows
 // forward, and one that's rearing goes straight up.
 pub fn Chick.flap(edit self) {
-  effort = 0.2 + 0.8 * @wind_up
+  effort = 0.15 + 0.85 * @wind_up * @wind_up
   power = effort * (0.25 + 0.75 * min(@puff / 0.2, 1.0))
-  thrust = heading((@body.pitch - 0.16).clamp(-0.6, 0.05)).perpendicular()
+  thrust = heading((@body.pitch - 0.1).clamp(-0.3, 0.05)).perpendicular()
   checked_fall = max(-@body.velocity.y, 0.0) * 0.8
-  @body.velocity += (thrust * (300.0 * @build.eagle) + up * checked_fall) * power
+  @body.velocity += (thrust * (320.0 * @build.eagle) + up * checked_fall) * power
   @body.spin += 5.0 * power * @build.eagle
   @wind_up = 0.0
-  @rest(-puff_per_flap * effort)
+  @rest(-puff_per_flap * (0.3 + 0.7 * effort))
 }
 
 // Kicks the legs once, and returns the spot that the paws sprang from, if they found one.
@@ -49,7 +49,7 @@ pub fn Chick.kick(edit self, rocks: [Rock]) -> Contact? {
   foothold = @foothold(rocks)
   match foothold {
     some(contact) => @spring(contact.normal, power)
-    none => @body.spin -= 5.5 * power
+    none => @body.spin -= 4.5 * power
   }
 
   @coil = 0.0
@@ -60,17 +60,16 @@ pub fn Chick.kick(edit self, rocks: [Rock]) -> Contact? {
 // in the way, and leap onward from anything else.
 fn Chick.spring(edit self, normal: Vector, power: F64) {
   landing = normal * max(-@body.velocity.dot(normal), 0.0)
-  push = if normal.x < -0.75 and normal.y > -0.45 {
+  push = if normal.x < -0.75 and normal.y >= 0.0 {
     up * (380.0 * power + max(-@body.velocity.y, 0.0))
   } else {
     // The faster the rock goes by, the less the paws can add.
-    traction = (1.0 - @body.velocity.x / (900.0 * @build.lion)).clamp(0.0, 1.0)
-    rise = if normal.y < 0.0 { 130.0 * normal.y } else { 200.0 + 170.0 * normal.y }
+    traction = (1.0 - @body.velocity.x / (1100.0 * @build.lion)).clamp(0.0, 1.0)
+    rise = if normal.y < 0.0 { -130.0 } else { 200.0 + 100.0 * normal.y }
     Vector { x: 330.0 * traction * power, y: rise * power.sqrt() }
   }
 
   @body.velocity += landing + push
-  @body.spin += 1.5 * power
   @rest(0.1)
 }
 

@@ -33,19 +33,19 @@ test "every flap lifts the chest, however tired or tilted the chick is" (
 test "a hurried or breathless flap does less work than a full one" {
   fresh = chick_at(0.0, 0.0)
 
-  // Three meters a second is 18 joules, and rearing at 0.85 is another 1.4.
-  expect work_between(fresh.body, flapped(fresh).body) == 19
-  expect work_between(fresh.body, flapped(Chick { ..fresh, wind_up: 0.0 }).body) == 1
+  // Being shoved at 3.2 m/s takes 20.5 joules, and rearing at 0.85 m/s takes another 1.4.
+  expect work_between(fresh.body, flapped(fresh).body) == 22
+  expect work_between(fresh.body, flapped(Chick { ..fresh, wind_up: 0.0 }).body) == 0
   expect work_between(fresh.body, flapped(Chick { ..fresh, puff: 0.0 }).body) == 1
 }
 
 test "a kick in midair only swings the rump up" {
   before = chick_at(500.0, 171.0)
-  expect kicked(before, ground).body == Body { ..before.body, spin: -5.5 }
+  expect kicked(before, ground).body == Body { ..before.body, spin: -4.5 }
 }
 
 test "a kick within reach of the ground springs forward and up" {
-  expect kicked(chick_at(500.0, 170.0), ground).body.velocity == Vector { x: 330.0, y: 370.0 }
+  expect kicked(chick_at(500.0, 170.0), ground).body.velocity == Vector { x: 330.0, y: 300.0 }
 }
 
 test "a kick springs forward off a roof, and straight up a wall" {
@@ -62,8 +62,8 @@ test "legs that haven't coiled spring less far" {
 
 test "growth strengthens the half that grew, and not the other" {
   (eagle, lion) = (Build { eagle: 1.5 }, Build { lion: 1.5 })
-  expect flapped(chick_at(0.0, 0.0, build: eagle)).body.velocity.length().is_near(450.0, 1e-9)
-  expect flapped(chick_at(0.0, 0.0, build: lion)).body.velocity.length().is_near(300.0, 1e-9)
+  expect flapped(chick_at(0.0, 0.0, build: eagle)).body.velocity.length().is_near(480.0, 1e-9)
+  expect flapped(chick_at(0.0, 0.0, build: lion)).body.velocity.length().is_near(320.0, 1e-9)
   expect kicked(chick_at(500.0, 170.0, build: eagle), ground).body.velocity.x == 330.0
   expect kicked(chick_at(500.0, 185.0, build: eagle), ground).body.velocity.x == 0.0
   expect kicked(chick_at(500.0, 185.0, build: lion), ground).body.velocity.x == 495.0

@@ -7,7 +7,7 @@ import ./rock { Rock }
 import ./vector { Vector }
 
 pub const ticks_per_second = 120
-pub const daylight_seconds = 90
+pub const daylight_seconds = 75
 const tick = 1.0 / F64(ticks_per_second)
 
 const ticks_to_climb_out = 84

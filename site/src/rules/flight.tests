@@ -43,13 +43,13 @@ test "two buttons that overlap each get a flap and a kick" {
 test "work goes to the half that did it" {
   var flight = hatchling()
   _ = flight.press(space)
-  expect flight.work() == Halves { eagle: 19 }
+  expect flight.work() == Halves { eagle: 22 }
 
-  // Uncoiled legs push 0.35 of 3.3 m/s forward, less 5% for speed, and √0.35 of 3.7 m/s up.
+  // Uncoiled legs push 0.35 of 3.3 m/s forward, less 3% for speed, and √0.35 of 3 m/s up.
   _ = flight.release(space)
-  expect flight.work() == Halves { eagle: 19, lion: 12 }
+  expect flight.work() == Halves { eagle: 22, lion: 9 }
   _ = flight.pass(600)
-  expect flight.work() == Halves { eagle: 19, lion: 12 }
+  expect flight.work() == Halves { eagle: 22, lion: 9 }
 }
 
 test "a feather is caught once" {
@@ -70,7 +70,7 @@ test "a chick that falls in the river starts again on the last ledge, rested" {
 
 test "the day ends at the finish line, or else at sunset" {
   var flight = hatchling()
-  _ = flight.pass(90 * 120 - 1)
+  _ = flight.pass(75 * 120 - 1)
   expect flight.outcome() is none
   _ = flight.pass(1)
   expect flight.outcome() == :benighted

@@ -29,24 +29,24 @@ pub fn Rock.new(take outline: List<Vector>) -> Rock {
 
 // A rock that stands in the river, with a flat top from `left` to `right`.
 pub fn pillar(left: F64, right: F64, top: F64) -> Rock {
-  near_side = side(Vector { x: left, y: top }, riverbed, -0.07)
-  far_side = side(Vector { x: right, y: top }, riverbed, 0.07)
+  near_side = side(Vector { x: left, y: top }, riverbed, spread: -0.07, bevel: 14.0)
+  far_side = side(Vector { x: right, y: top }, riverbed, spread: 0.07, bevel: 14.0)
   Rock(near_side.reversed() + far_side)
 }
 
 // A rock that hangs from above, with a flat underside from `left` to `right`.
 pub fn overhang(left: F64, right: F64, bottom: F64) -> Rock {
-  near_side = side(Vector { x: left, y: bottom }, roof, -0.16)
-  far_side = side(Vector { x: right, y: bottom }, roof, 0.16)
+  near_side = side(Vector { x: left, y: bottom }, roof, spread: -0.2, bevel: 45.0)
+  far_side = side(Vector { x: right, y: bottom }, roof, spread: 0.2, bevel: 45.0)
   Rock(near_side.reversed() + far_side)
 }
 
 // A ragged edge from `corner` to the height `end`. It only ever spreads outward, since a notch
 // could trap a chick that can't turn round.
-fn side(corner: Vector, end: F64, spread: F64) -> List<Vector> {
+fn side(corner: Vector, end: F64, spread: F64, bevel: F64) -> List<Vector> {
   var rng = random.new(corner.x.to_int_clamped())
   toward = (end - corner.y).sign()
-  var at = corner + Vector { x: 14.0 * spread.sign(), y: 14.0 * toward }
+  var at = corner + Vector { x: bevel * spread.sign(), y: bevel * toward }
   var edge: List<Vector> = [corner, at]
   while (end - at.y) * toward > 0.0 {
     rise = 25.0 + 55.0 * rng.float()

@@ -1,0 +1,59 @@
+// A stand-in for a player, who looks at the screen twelve times a second and has one button.
+import ./flight { Button, Flight }
+
+const button = Button.key("Space")
+const ticks_per_look = 10
+
+// A `flier` keeps well above the rocks, and a `bounder` drops onto them to spring.
+pub table Style | clearance: F64 {
+  flier         | 170.0
+  bounder       | 15.0
+}
+
+pub fn play(edit flight: Flight, style: Style) {
+  while flight.outcome() is none {
+    _ = if wants_to_hold(flight, style) { flight.press(button) } else { flight.release(button) }
+    for _ in 0..ticks_per_look { _ = flight.step() }
+  }
+}
+
+fn wants_to_hold(flight: Flight, style: Style) -> Bool {
+  chick = flight.chick
+  (x, y) = (chick.body.position.x, chick.body.position.y + chick.body.velocity.y * 0.2)
+  waited = flight.seconds() - (flight.strokes.last()?.seconds else -1.0)
+  ceiling = ceiling_ahead(flight, x)
+  is_low = y < min(floor_ahead(flight, x) + style.clearance, ceiling - 120.0)
+  if not flight.is_spread() {
+    if chick.is_standing and chick.puff < 0.8 { return false }
+    return y < ceiling - 40.0 and waited > (if is_low { 0.15 } else { 0.0 })
+  }
+
+  can_spring = chick.foothold(flight.rocks) is not none and chick.body.velocity.y < 20.0
+  not (y > ceiling or (waited > 0.15 and (is_low or can_spring)))
+}
+
+fn floor_ahead(flight: Flight, x: F64) -> F64 {
+  var floor = 70.0
+  for ledge in flight.layout.perches() {
+    if x < ledge.right {
+      floor = max(floor, ledge.height - max(ledge.left - x - 150.0, 0.0) * 0.6)
+    }
+  }
+
+  if flight.layout.waterfalls.any(fall => 0.0 < fall - x < 500.0) {
+    max(floor, 280.0)
+  } else {
+    floor
+  }
+}
+
+fn ceiling_ahead(flight: Flight, x: F64) -> F64 {
+  var ceiling = 2000.0
+  for ledge in flight.layout.overhangs {
+    if x < ledge.right {
+      ceiling = min(ceiling, ledge.height - 40.0 + max(ledge.left - x - 200.0, 0.0))
+    }
+  }
+
+  ceiling
+}
