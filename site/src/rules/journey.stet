@@ -1,0 +1,78 @@
+// The days that a chick has lived. Only what happened is kept, and its growth is worked out from
+// that, so the two can't disagree.
+import json { Json }
+import ./flight { Flight }
+import ./growth { Build, Halves, divide, nightly_growth }
+import ./stretches { Stretch }
+
+pub data Day { has_arrived: Bool, ticks: u16, feathers: u8, dunkings: u8, work: Halves }
+pub Day is Json
+
+pub fn Day.of(flight: Flight) -> Day {
+  claim result.work == flight.work()
+
+  Day {
+    has_arrived: flight.outcome() == :arrived,
+    ticks: u16(flight.ticks),
+    feathers: u8(flight.feathers_caught()),
+    dunkings: u8(flight.dunkings),
+    work: flight.work(),
+  }
+}
+
+pub type Journey { pub readonly days: List<Day> = [] }
+pub Journey is Json
+
+pub fn Journey.new() -> Journey { Journey {} }
+
+// The number of the day that comes next.
+pub fn Journey.today(self) -> Int { @days.size + 1 }
+
+pub fn Journey.stretches_done(self) -> Size { @days.count(day => day.has_arrived) }
+
+// The stretch to fly next, or none once the chick is home. One that wasn't finished comes again.
+pub fn Journey.stretch(self) -> Stretch? { Stretch.all.get(@stretches_done()) }
+
+pub fn Journey.growth(self) -> Halves {
+  claim result.eagle == @days.sum(day => divide(day.work).eagle)
+  claim result.lion == @days.sum(day => divide(day.work).lion)
+
+  var growth = Halves {}
+  for day in @days {
+    night = divide(day.work)
+    growth.eagle += night.eagle
+    growth.lion += night.lion
+  }
+
+  growth
+}
+
+pub fn Journey.build(self) -> Build { Build.after(@growth()) }
+
+// Ends the day with this number. Any other is refused, so a day that's flown in two tabs only
+// counts once.
+pub fn Journey.sleep(edit self, number: Int, day: Day) -> Bool {
+  claim result == (number == old @days.size + 1)
+  claim @days == if result { old @days + [day] } else { old @days }
+  claim if result {
+    @growth().eagle == old @growth().eagle + divide(day.work).eagle
+      and @growth().lion == old @growth().lion + divide(day.work).lion
+  }
+
+  if number != @today() { return false }
+  @days.push(day)
+  true
+}
+
+pub table Nature | title: Str       | remark: Str {
+  eagle          | "Mostly Eagle"   | "The back half is chiefly luggage, and has decided to enjoy the view."
+  griffin        | "A True Griffin" | "The two halves have come to an agreement. Neither will say who won."
+  lion           | "Mostly Lion"    | "The wings are considered a nice way to get from one rock to the next."
+}
+
+// What the chick has turned into. A half with more than three fifths of the growth is in charge.
+pub fn Journey.nature(self) -> Nature {
+  growth = @growth()
+  if 2 * growth.eagle > 3 * growth.lion { return :eagle }
+  if 2 * growth.lion > 3 * growth.eagle { :lion } else { :griffin }
+}

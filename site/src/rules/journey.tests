@@ -1,0 +1,45 @@
+import ./pilot { play }
+
+fn day(eagle: Size, lion: Size, has_arrived: Bool = true) -> Day {
+  Day { has_arrived, ticks: 1200, feathers: 0, dunkings: 0, work: Halves { eagle, lion } }
+}
+
+test "each night is divided by itself, so a busy day doesn't outweigh a quiet one" {
+  journey = Journey { days: [day(9000, 1000), day(1, 3)] }
+  expect journey.growth() == Halves { eagle: 115, lion: 85 }
+}
+
+test "a stretch that wasn't finished comes again, but its work still counts" {
+  journey = Journey { days: [day(1, 0), day(0, 1, has_arrived: false)] }
+  expect journey.today() == 3 and journey.stretch() == :stones
+  expect journey.growth() == Halves { eagle: 100, lion: 100 }
+}
+
+test "a day counts once" {
+  var journey = Journey()
+  expect journey.sleep(1, day(1, 1))
+  expect not journey.sleep(1, day(1, 1))
+  expect journey.days.size == 1
+}
+
+expect Journey { days: [day(61, 39)] }.nature() == :eagle
+expect Journey { days: [day(60, 40)] }.nature() == :griffin
+expect Journey { days: [day(40, 60)] }.nature() == :griffin
+expect Journey { days: [day(39, 61)] }.nature() == :lion
+
+fn raised(style: pilot.Style) -> Journey {
+  var journey = Journey()
+  while journey.stretch() is some(stretch) and journey.today() < 20 {
+    var flight = Flight(stretch.layout(), journey.build())
+    play(edit flight, style)
+    expect journey.sleep(journey.today(), Day.of(flight))
+  }
+
+  journey
+}
+
+test "a week of flying raises an eagle, and a week of bounding raises a lion" {
+  (flier, bounder) = (raised(:flier), raised(:bounder))
+  expect flier.days.size == 7 and flier.nature() == :eagle
+  expect bounder.days.size == 7 and bounder.nature() == :lion
+}
