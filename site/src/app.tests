@@ -1,9 +1,6 @@
-import test_tabs { css, open_tab, wait }
+import test_tabs { TestColor, css, open_tab }
 
-test "the canyon has sky above and a river below" with test_tabs {
+test "the chick stands on its ledge, with a white chest" with test_tabs {
   tab = open_tab("/")
-  wait(100ms)
-  (sky, river) =
-    (tab.color_at(css("canvas"), 640.0, 5.0), tab.color_at(css("canvas"), 640.0, 700.0))
-  expect sky.b > sky.g > sky.r and river.g > river.r + 40
+  expect tab.color_at(css("canvas"), 385.0, 448.0) == TestColor { r: 255, g: 250, b: 240, a: 255 }
 }

@@ -19,8 +19,7 @@ table Wall | drift: F64 | height: F64 | breadth: F64 | haze: F64 | shore: F64 {
 pub fn draw_backdrop(pen: Pen, screen: Screen, camera: Camera, hour: F64, clock: F64, seed: Int) {
   light = Light.at(hour)
   river = min(camera.to_screen(Vector {}, screen).y, screen.height + 20.0)
-  use_gradient(pen, 0.0, light.zenith.css(), river - 0.25 * screen.frame(), light.horizon.css())
-  pen.fill_rect(0, 0, screen.width, screen.height)
+  draw_sky(pen, screen, river - 0.25 * screen.frame(), light)
   draw_night_sky(pen, screen, darkness(hour), clock)
 
   // From here on, y is the height above the river, and the frame is 720 high.
@@ -31,6 +30,18 @@ pub fn draw_backdrop(pen: Pen, screen: Screen, camera: Camera, hour: F64, clock:
     draw_clouds(pen, width, camera.focus.x * 0.03 + clock * 4.0, light, hour)
     for wall in Wall.all { draw_wall(pen, wall, width, camera.focus.x, light, seed) }
   })
+}
+
+// An even mix of blue and orange is gray, so the middle of the sky is given some violet.
+fn draw_sky(pen: Pen, screen: Screen, horizon: F64, light: Light) {
+  middle = light.zenith.mix(light.horizon, 0.5) + Color { r: 8.0, g: -2.0, b: 22.0 }
+  sky = pen.create_linear_gradient(0, 0, 0, horizon)
+  for i, color in [light.zenith, middle, light.horizon] {
+    sky.add_color_stop(F64(i) / 2.0, color.css())
+  }
+
+  pen.fill_style = sky
+  pen.fill_rect(0, 0, screen.width, screen.height)
 }
 
 // The sun is the day's clock. It crosses the screen, and is behind the cliffs when time is up.
