@@ -1,23 +1,27 @@
-import browser
-import ./art/camera { Screen }
-import ./art/scene { Scene }
-import ./rules/flight { Flight }
-import ./rules/growth { Build }
-import ./rules/stretches { Stretch }
+// Half Eagle, Half Lion: a griffin chick learns to fly with one button.
+import ./cards
+import ./game
+import ./hud { Hud }
+import ./stage { Stage }
 
-fn animate(canvas: HTMLCanvasElement) {
-  pen = canvas.get_context("2d") else return
-  flight = Flight(Stretch.first_hop.layout(), Build {})
-  screen = Screen { width: 1280.0, height: 720.0 }
-  Scene(flight, screen, 0).draw(pen, screen, flight)
+fn is_flight_key(event: KeyEvent) -> Bool { event.code is "Space" | "ArrowUp" }
+
+fn key_down(event: KeyEvent) {
+  if event.ctrl or event.meta or event.alt { return }
+  if event.key is "Escape" | "p" | "P" { game.pause() }
+  if not is_flight_key(event) { return }
+  event.prevent_default()
+  if not event.repeat { game.press(:key(event.code)) }
 }
 
 view Page() {
-  <canvas
-    width="1280"
-    height="720"
-    role="img"
-    aria-label="The canyon"
-    on.mount={animate(element)}
-  ></canvas>
+  <main class="dark" on.keydown={key_down(event)} on.keyup={game.release(:key(event.code))}>
+    <Stage/>
+    if game.phase != :morning { <Hud/> }
+    match game.phase {
+      :morning => <cards.Title/>
+      :paused => <cards.Paused/>
+      :flying => {}
+    }
+  </main>
 }

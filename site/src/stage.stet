@@ -1,0 +1,45 @@
+// The canvas, which fills the window and runs the game's clock.
+import browser
+import ./art/camera { Screen }
+import ./game
+
+// A longer gap between frames slows the game down, so that a stutter can't cost a landing.
+const longest_frame_seconds = 0.1
+
+pub view Stage() {
+  <canvas
+    role="img"
+    aria-label="A griffin chick in a canyon"
+    on.mount={await animate(element)}
+    on.pointerdown={if event.button == 0 { game.press(:pointer(event.id)) }}
+    // With a handler for moves, the canvas hears a release even if the pointer has left it.
+    on.pointermove={}
+    on.pointerup={game.release(:pointer(event.id))}
+    on.pointercancel={game.release(:pointer(event.id))}
+    on.contextmenu={event.prevent_default()}
+  ></canvas>
+}
+
+fn animate(canvas: HTMLCanvasElement) {
+  pen = canvas.get_context("2d") else return
+  var last_frame = await Window.next_frame()
+  loop {
+    now = await Window.next_frame()
+    game.advance(((now - last_frame) / 1000.0).clamp(0.0, longest_frame_seconds))
+    last_frame = now
+    screen = game.screen()
+    density = fit(canvas, screen)
+    pen.set_transform(density, 0, 0, density, 0, 0)
+    game.scene.draw(pen, screen, game.flight)
+  }
+}
+
+// Gives the canvas enough pixels for the screen, and returns how many make up one CSS pixel.
+fn fit(canvas: HTMLCanvasElement, screen: Screen) -> F64 {
+  density = min(window.device_pixel_ratio, 2.0)
+  width = (screen.width * density).to_int_clamped(1, 16_384)
+  height = (screen.height * density).to_int_clamped(1, 16_384)
+  if canvas.width != width { canvas.width = width }
+  if canvas.height != height { canvas.height = height }
+  density
+}
