@@ -72,3 +72,44 @@ test "leaving the tab pauses and lets go, and the late release isn't a second ki
   tab.key_down("space")
   expect not tab.is_visible("Paused") and strokes(tab) == ["2 flaps", "1 kick"]
 }
+
+fn progress(tab: BrowserTab) -> Text? { tab.attribute(css("progress"), "value") }
+
+test "following the first hints leads off the ledge, into a glide and through the feathers" {
+  tab = open_tab("/")
+  tab.set_frame_rate(20)
+  tab.key_down("space")
+  wait(1s)
+  expect tab.texts(css(".advice")) == ["Hold, and then let go to spring off the ledge."]
+  expect progress(tab) == "0" and tab.texts(css("#feathers")) == ["0/16 feathers"]
+  tab.key_up("space")
+  wait(400ms)
+  expect tab.texts(css(".advice")) == ["Press and hold to spread your wings and glide."]
+  tab.key_down("space")
+  wait(2s)
+  expect tab.texts(css(".rhythm")) == ["Gliding"]
+
+  // The chick is about 830 along a course of 8,060, which is past three of the feathers.
+  expect progress(tab) == "10" and tab.texts(css("#feathers")) == ["3/16 feathers"]
+}
+
+test "daylight only runs down during the flight" {
+  tab = open_tab("/")
+  tab.set_frame_rate(10)
+  wait(2s)
+  tab.press("space")
+  wait(2.5s)
+  expect tab.texts(css("#daylight")) == ["73 s of daylight"]
+  tab.press("escape")
+  wait(3s)
+  expect tab.is_visible("Paused") and tab.texts(css("#daylight")) == ["73 s of daylight"]
+}
+
+test "the rock lights up under coiled legs" {
+  tab = open_tab("/")
+  tab.set_frame_rate(10)
+  tab.key_down("space")
+  wait(3s)
+  lit = tab.color_at(canvas, 278.0, 293.0)
+  expect (lit.r, lit.g, lit.b) == (255, 248, 214)
+}

@@ -1,12 +1,53 @@
 // What's shown over the canyon during a flight.
+import icons { Icon }
 import ./game
+import ./rules/flight { daylight_seconds }
+import ./rules/rhythm { rhythm_of }
 
 pub view Hud() {
+  <Status/>
+  if game.phase == :flying { <Advice/> }
+  <Effort/>
+}
+
+view Status() {
+  live percent = (100.0 * game.flight.layout.progress(game.flight.chick.body.position.x)).floor()
+  live daylight = (F64(daylight_seconds) - game.flight.seconds()).ceil()
+
+  <header class="readout see-through">
+    <strong>{game.stretch.title}</strong>
+    <progress aria-label="The way to your mother" max="100" value={@percent}></progress>
+    <p id="feathers">
+      <Icon name={icons.feather}/>
+      "{game.flight.feathers_caught()}/{game.flight.layout.feathers.size}"
+      <span class="sr-only">" feathers"</span>
+    </p>
+    <p id="daylight" class.late={@daylight <= 15.0}>
+      <Icon name={icons.sun}/>
+      "{@daylight.to_fixed(0)} s"
+      <span class="sr-only">" of daylight"</span>
+    </p>
+  </header>
+}
+
+view Advice() {
+  live hint = game.flight.layout.hint_at(game.flight.chick.body.position.x)
+  live rhythm = rhythm_of(game.flight)
+
+  <div class="advice see-through" role="status">
+    if not @hint.is_empty() { <p key={@hint}>{@hint}</p> }
+  </div>
+  if @rhythm is some(rhythm) {
+    <p class="rhythm see-through {rhythm.name}" key={rhythm}>{rhythm.title}</p>
+  }
+}
+
+view Effort() {
   live flaps = game.flight.strokes.count(stroke => stroke.is_flap())
   live kicks = game.flight.strokes.count(stroke => stroke.is_kick())
   live work = game.flight.work()
 
-  <section class="effort" aria-label="Work done today">
+  <section class="effort see-through" aria-label="Work done today">
     <p class="eagle">
       <strong>"Eagle {@work.eagle.with_commas()} J"</strong>
       <small>{@flaps.with_noun("flap", "flaps")}</small>

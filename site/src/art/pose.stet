@@ -29,7 +29,7 @@ pub fn Pose.of(flight: Flight) -> Pose {
     pose.paws = at(-40.0, -14.0)
     pose.talons = at(23.0, -15.0)
     pose.tail = (-chick.body.velocity.y / 500.0).clamp(-0.3, 1.0)
-    pose.gape = if chick.body.velocity.y < -420.0 or chick.puff < 0.15 { 1.0 } else { 0.0 }
+    pose.gape = if chick.body.velocity.y < -420.0 or chick.is_winded() { 1.0 } else { 0.0 }
   }
 
   if flight.is_spread() {

@@ -9,6 +9,7 @@ import ./backdrop { draw_backdrop }
 import ./camera { Bounds, Camera, Screen }
 import ./griffin { Griffin, draw_griffin }
 import ./light { Light }
+import ./markers { draw_feather, draw_foothold, draw_puff }
 import ./pen { Pen, at, placed }
 import ./pose { Pose, standing }
 import ./terrain { draw_ledge, draw_rock }
@@ -79,12 +80,25 @@ fn Scene.draw_canyon(self, pen: Pen, bounds: Bounds, flight: Flight) {
   for rock in flight.rocks { draw_rock(pen, rock, bounds, light) }
   for ledge in layout.perches() { draw_ledge(pen, ledge, bounds, light) }
   if bounds.is_near(@mother.x, 300.0) { @draw_mother(pen) }
+  @draw_markers(pen, bounds, flight)
   @draw_chick(pen)
   for x in layout.waterfalls.filter(x => bounds.is_near(x, 150.0)) {
     draw_waterfall(pen, x, bounds, light, @clock)
   }
 
   draw_river(pen, bounds, light, @clock)
+}
+
+fn Scene.draw_markers(self, pen: Pen, bounds: Bounds, flight: Flight) {
+  for place in flight.feathers_left.filter(place => bounds.is_near(place.x, 50.0)) {
+    draw_feather(pen, place, @clock)
+  }
+
+  if flight.is_spread() and flight.chick.foothold(flight.rocks) is some(contact) {
+    draw_foothold(pen, contact.point, contact.normal)
+  }
+
+  draw_puff(pen, @body.position, flight.chick)
 }
 
 // The head stays nearly level however the body swings, as a bird's does.

@@ -8,6 +8,7 @@ import ./vector { Vector, heading, up }
 const seconds_to_raise_wings = 0.17
 const seconds_to_coil_legs = 0.3
 const puff_per_flap = 0.08
+const winded_puff = 0.2
 
 // `wind_up`, `coil` and `puff` each run from 0 to 1. Puff is the breath that the wings have left.
 pub data Chick {
@@ -26,11 +27,14 @@ pub fn Chick.foothold(self, rocks: [Rock]) -> Contact? {
   nearest_contact(rocks, @body.rump(), @reach())
 }
 
+// A winded chick still flaps at every press, but more and more feebly.
+pub fn Chick.is_winded(self) -> Bool { @puff < winded_puff }
+
 // Beats the wings once. They push at right angles to the back, so a chick with its nose down rows
 // forward, and one that's rearing goes straight up.
 pub fn Chick.flap(edit self) {
   effort = 0.15 + 0.85 * @wind_up * @wind_up
-  power = effort * (0.25 + 0.75 * min(@puff / 0.2, 1.0))
+  power = effort * (0.25 + 0.75 * min(@puff / winded_puff, 1.0))
   thrust = heading((@body.pitch - 0.1).clamp(-0.3, 0.05)).perpendicular()
   checked_fall = max(-@body.velocity.y, 0.0) * 0.8
   @body.velocity += (thrust * (320.0 * @build.eagle) + up * checked_fall) * power
@@ -66,7 +70,7 @@ fn Chick.spring(edit self, normal: Vector, power: F64) {
     // The faster the rock goes by, the less the paws can add.
     traction = (1.0 - @body.velocity.x / (1100.0 * @build.lion)).clamp(0.0, 1.0)
     rise = if normal.y < 0.0 { -130.0 } else { 200.0 + 100.0 * normal.y }
-    Vector { x: 330.0 * traction * power, y: rise * power.sqrt() }
+    Vector { x: 360.0 * traction * power, y: rise * power.sqrt() }
   }
 
   @body.velocity += landing + push

@@ -45,28 +45,28 @@ test "a kick in midair only swings the rump up" {
 }
 
 test "a kick within reach of the ground springs forward and up" {
-  expect kicked(chick_at(500.0, 170.0), ground).body.velocity == Vector { x: 330.0, y: 300.0 }
+  expect kicked(chick_at(500.0, 170.0), ground).body.velocity == Vector { x: 360.0, y: 300.0 }
 }
 
 test "a kick springs forward off a roof, and straight up a wall" {
   off_roof = kicked(chick_at(500.0, 260.0), [rock.overhang(0.0, 1000.0, 300.0)]).body.velocity
-  expect off_roof == Vector { x: 330.0, y: -130.0 }
+  expect off_roof == Vector { x: 360.0, y: -130.0 }
   up_wall = kicked(chick_at(-50.0, 50.0), ground).body.velocity
   expect up_wall == Vector { y: 380.0 }
 }
 
 test "legs that haven't coiled spring less far" {
   hasty = Chick { ..chick_at(500.0, 170.0), coil: 0.0 }
-  expect kicked(hasty, ground).body.velocity.x.is_near(115.5, 1e-9)
+  expect kicked(hasty, ground).body.velocity.x.is_near(126.0, 1e-9)
 }
 
 test "growth strengthens the half that grew, and not the other" {
   (eagle, lion) = (Build { eagle: 1.5 }, Build { lion: 1.5 })
   expect flapped(chick_at(0.0, 0.0, build: eagle)).body.velocity.length().is_near(480.0, 1e-9)
   expect flapped(chick_at(0.0, 0.0, build: lion)).body.velocity.length().is_near(320.0, 1e-9)
-  expect kicked(chick_at(500.0, 170.0, build: eagle), ground).body.velocity.x == 330.0
+  expect kicked(chick_at(500.0, 170.0, build: eagle), ground).body.velocity.x == 360.0
   expect kicked(chick_at(500.0, 185.0, build: eagle), ground).body.velocity.x == 0.0
-  expect kicked(chick_at(500.0, 185.0, build: lion), ground).body.velocity.x == 495.0
+  expect kicked(chick_at(500.0, 185.0, build: lion), ground).body.velocity.x == 540.0
 }
 
 test "a rest on a rock brings the puff back" {

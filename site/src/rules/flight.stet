@@ -119,6 +119,7 @@ pub fn Flight.work(self) -> Halves {
 
 pub fn Flight.seconds(self) -> F64 { F64(@ticks) * tick }
 pub fn Flight.is_spread(self) -> Bool { not @held.is_empty() }
+pub fn Flight.is_swimming(self) -> Bool { @ticks_in_water > 0 }
 pub fn Flight.feathers_caught(self) -> Size { @layout.feathers.size - @feathers_left.size }
 
 pub fn Flight.outcome(self) -> Outcome? {
@@ -149,7 +150,7 @@ fn Flight.catch_feathers(edit self) -> List<Happening> {
 
 // A chick in the river bobs there for a moment, and then starts again from the last ledge.
 fn Flight.swim(edit self) -> List<Happening> {
-  if @ticks_in_water == 0 and @chick.body.position.y > 0.0 { return [] }
+  if not @is_swimming() and @chick.body.position.y > 0.0 { return [] }
   @ticks_in_water += 1
   @chick.body.float(tick)
   if @ticks_in_water == 1 {

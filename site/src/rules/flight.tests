@@ -45,7 +45,7 @@ test "work goes to the half that did it" {
   _ = flight.press(space)
   expect flight.work() == Halves { eagle: 22 }
 
-  // Uncoiled legs push 0.35 of 3.3 m/s forward, less 3% for speed, and √0.35 of 3 m/s up.
+  // Uncoiled legs push 0.35 of 3.6 m/s forward, less 3% for speed, and √0.35 of 3 m/s up.
   _ = flight.release(space)
   expect flight.work() == Halves { eagle: 22, lion: 9 }
   _ = flight.pass(600)

@@ -25,7 +25,11 @@ fn wants_to_hold(flight: Flight, style: Style) -> Bool {
   is_low = y < min(floor_ahead(flight, x) + style.clearance, ceiling - 120.0)
   if not flight.is_spread() {
     if chick.is_standing and chick.puff < 0.8 { return false }
-    return y < ceiling - 40.0 and waited > (if is_low { 0.15 } else { 0.0 })
+
+    // Spreading the wings takes a flap, so there has to be room for one overhead.
+    flap_height = 55.0 * chick.build.eagle.powi(2)
+    headroom = ceiling - max(y, chick.body.position.y)
+    return headroom > flap_height and waited > (if is_low { 0.15 } else { 0.0 })
   }
 
   can_spring = chick.foothold(flight.rocks) is not none and chick.body.velocity.y < 20.0

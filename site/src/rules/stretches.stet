@@ -29,21 +29,22 @@ fn first_hop() -> Layout {
   Layout {
     nest: nest(430),
     ledges: [
-      ledge(900, 2900, 130), ledge(3100, 3400, 110), ledge(3600, 3900, 110), ledge(4100, 4750, 120),
-      ledge(5000, 5500, 400),
+      ledge(900, 4200, 130), ledge(4400, 4700, 110), ledge(4900, 5200, 110), ledge(5400, 6250, 120),
+      ledge(6500, 7000, 400),
     ],
-    goal: goal(6500, 190),
-    feathers: trail((300, 470), (900, 330), 4)
-      + trail((1600, 220), (2700, 220), 4)
-      + trail((3500, 200), (4000, 200), 2)
-      + trail((4720, 300), (4980, 520), 3)
-      + trail((5800, 440), (6300, 320), 3),
+    goal: goal(8000, 190),
+    feathers: trail((300, 530), (900, 400), 4)
+      + trail((2200, 220), (3900, 220), 4)
+      + trail((4800, 200), (5300, 200), 2)
+      + trail((6220, 300), (6480, 520), 3)
+      + trail((7300, 480), (7800, 360), 3),
     hints: [
-      hint(-500, "Press and hold to spread your wings and glide."),
-      hint(950, "Let go as the rock lights up under your paws, and you'll spring off it."),
-      hint(2000, "Press again straight away, and let go at the next landing. That's bounding."),
-      hint(4100, "Tap a steady beat to climb. Mashing only tires your wings."),
-      hint(5100, "There she is. Spring off the edge, and glide!"),
+      hint(-500, "Hold, and then let go to spring off the ledge."),
+      hint(170, "Press and hold to spread your wings and glide."),
+      hint(1000, "When the rock lights up under your paws, let go to spring."),
+      hint(2600, "Press again at once, and let go at each landing. That's bounding!"),
+      hint(5200, "A cliff! Tap a steady beat to climb."),
+      hint(6600, "Your mother is just ahead. Spring off the edge, and glide!"),
     ],
   }
 }
