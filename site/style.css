@@ -73,12 +73,31 @@ h1, p, dl, dd { margin: 0 }
 .sheet h1 span { display: block; font-size: 1.5em }
 .blurb { font: italic 1.2rem / 1.4 var(--font-heading) }
 
+.sheet .eyebrow {
+  margin-bottom: 0.3rem;
+  color: var(--faint);
+  font-size: 0.85rem;
+  font-weight: 600;
+  letter-spacing: 0.04em;
+}
+
+.facts { display: flex; flex-wrap: wrap; gap: 0.5rem; margin: 0; padding: 0; list-style: none }
+
+.facts li {
+  margin: 0;
+  padding: 0.25rem 0.8rem;
+  border-radius: 999px;
+  background: rgb(255 255 255 / 0.12);
+  font-weight: 600;
+}
+
 .controls { display: grid; gap: 0.7rem }
 .controls div { display: grid; grid-template-columns: 5rem 1fr; align-items: baseline }
 .controls dt { color: inherit; font-size: 1.05rem; font-weight: 700 }
 .controls dd { color: var(--cream); font-size: 1rem }
 
 .prompt {
+  height: auto;
   padding: 0.8rem;
   border-radius: 999px;
   background: var(--cream);

@@ -2,6 +2,7 @@
 import ./cards
 import ./game
 import ./hud { Hud }
+import ./night { Night }
 import ./stage { Stage }
 
 fn is_flight_key(event: KeyEvent) -> Bool { event.code is "Space" | "ArrowUp" }
@@ -10,18 +11,21 @@ fn key_down(event: KeyEvent) {
   if event.ctrl or event.meta or event.alt { return }
   if event.key is "Escape" | "p" | "P" { game.pause() }
   if not is_flight_key(event) { return }
-  event.prevent_default()
+
+  // At night a fresh press is left to the button that has the focus.
+  if game.can_fly or event.repeat { event.prevent_default() }
   if not event.repeat { game.press(:key(event.code)) }
 }
 
 view Page() {
   <main class="dark" on.keydown={key_down(event)} on.keyup={game.release(:key(event.code))}>
     <Stage/>
-    if game.phase != :morning { <Hud/> }
+    if game.phase is :flying | :paused { <Hud/> }
     match game.phase {
-      :morning => <cards.Title/>
+      :morning => if game.day_number == 1 { <cards.Title/> } else { <cards.Morning/> }
       :paused => <cards.Paused/>
-      :flying => {}
+      :night => <Night/>
+      :flying | :dusk | :home => {}
     }
   </main>
 }

@@ -1,11 +1,7 @@
 import test_tabs { BrowserTab, css, open_blank_tab, open_tab, wait }
+import ./helpers { canvas, strokes, work }
 
 with test_tabs
-
-const canvas = css("canvas")
-
-fn strokes(tab: BrowserTab) -> List<Text> { tab.texts(css(".effort small")) }
-fn work(tab: BrowserTab) -> List<Text> { tab.texts(css(".effort strong")) }
 
 test "the first press starts the flight with a flap, and its release kicks" {
   tab = open_tab("/")

@@ -1,5 +1,7 @@
 // The cards that are shown while the chick is waiting to fly.
 import ./game
+import ./night { percent }
+import ./rules/stretches { Stretch }
 
 pub view Title() {
   <section class="sheet see-through">
@@ -8,6 +10,25 @@ pub view Title() {
       "You have an eagle's wings, a lion's hindquarters and no agreement between them."
     </p>
     <Controls/>
+    <p class="prompt">"Hold " <kbd>"Space"</kbd> " or the screen to fly"</p>
+  </section>
+}
+
+pub view Morning() {
+  build = game.flight.chick.build
+
+  <section class="sheet see-through">
+    <hgroup>
+      <p class="eyebrow">
+        "Day {game.day_number} · Stretch {Int(game.stretch) + 1} of {Stretch.all.size}"
+      </p>
+      <h1>{game.stretch.title}</h1>
+    </hgroup>
+    <p class="blurb">{game.stretch.blurb}</p>
+    <ul class="facts">
+      <li class="eagle">"Wings {percent(build.eagle)}"</li>
+      <li class="lion">"Legs {percent(build.lion)}"</li>
+    </ul>
     <p class="prompt">"Hold " <kbd>"Space"</kbd> " or the screen to fly"</p>
   </section>
 }

@@ -1,34 +1,60 @@
 // The state of the game, and the only way in for presses and releases.
+import storage
 import ./art/camera { Screen }
 import ./art/scene { Scene }
-import ./rules/flight { Button, Flight, ticks_per_second }
-import ./rules/growth { Build }
+import ./rules/flight { Button, Flight, tick }
+import ./rules/journey { Day, Journey }
 import ./rules/stretches { Stretch }
 
-const tick = 1.0 / F64(ticks_per_second)
+// Dusk is long enough for the player to stop pressing before the night's button appears.
+const dusk_length = 2s
 
-pub type Phase = morning | flying | paused
+pub type Phase = morning | flying | paused | dusk | night | home
 
-pub var phase = Phase.morning
+live saved = storage.slot("journey", Journey(), on.outside_change: wake())
+pub live journey = @saved.value
+
+// The number, stretch and flight of the day that's being shown, which last through its night.
+pub var day_number = 1
 pub var stretch = Stretch.first_hop
-pub var flight = Flight(Stretch.first_hop.layout(), Build {})
+pub var flight = Flight(@stretch.layout(), @journey.build())
 pub var scene = Scene(@flight, screen(), 0)
+pub var phase = Phase.morning
 
 // Time that has passed but doesn't yet make up a whole tick.
 var spare_seconds = 0.0
+
+pub live can_fly = @phase is :morning | :flying | :paused
 
 pub fn screen() -> Screen {
   (width, height) = Window.size()
   Screen { width: F64(max(width, 1)), height: F64(max(height, 1)) }
 }
 
+task open_the_saved_day { wake() }
+
+// Begins the journey's next day, or shows the ending if the chick is home.
+pub fn wake() {
+  fall_asleep.stop()
+  @day_number = @journey.today()
+  @stretch = @journey.stretch() else :eyrie
+  @flight = Flight(@stretch.layout(), @journey.build())
+  @scene = Scene(@flight, screen(), Int(@stretch))
+  @spare_seconds = 0.0
+  @phase = if @journey.stretch() is none { :home } else { :morning }
+  if @phase == :home { @scene.go_home(@flight.layout, screen()) }
+}
+
 // The press that starts or resumes a flight is a flap like any other.
 pub fn press(button: Button) {
+  if not @can_fly { return }
   @phase = :flying
   _ = @flight.press(button)
 }
 
-pub fn release(button: Button) { _ = @flight.release(button) }
+pub fn release(button: Button) {
+  if @can_fly { _ = @flight.release(button) }
+}
 
 // Pausing lets go of every button, since a release in another window would never be heard.
 pub fn pause() {
@@ -46,18 +72,36 @@ task pause_when_away {
 
 pub fn advance(seconds: F64) {
   match @phase {
-    :morning => @scene.show_morning(seconds, screen())
+    :morning | :home => @scene.show_still(seconds, screen())
     :flying => fly(seconds)
     :paused => return
+    :dusk | :night => @scene.show_nightfall(seconds, screen(), @journey.build())
   }
 }
 
 fn fly(seconds: F64) {
   @spare_seconds += seconds
-  while @spare_seconds >= tick {
+  while @spare_seconds >= tick and @flight.outcome() is none {
     @spare_seconds -= tick
     _ = @flight.step()
   }
 
   @scene.show_flight(seconds, screen(), @flight, @spare_seconds)
+  if @flight.outcome() is not none { fall_asleep() }
+}
+
+// The day is saved at once, so closing the page at night loses nothing.
+action fall_asleep() {
+  skip if running
+
+  (number, day) = (@day_number, Day.of(@flight))
+  if not @saved.change(it => it.sleep(number, day)) {
+    wake()
+    return
+  }
+
+  @phase = :dusk
+  if not day.has_arrived { @scene.carry_back(@flight.layout, screen()) }
+  await sleep(dusk_length)
+  @phase = :night
 }

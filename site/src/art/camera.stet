@@ -20,8 +20,7 @@ pub fn Camera.following(chick: Vector, screen: Screen) -> Camera {
 
 // A portrait that leaves room for a card, which is on the right of a wide screen and at the bottom
 // of a tall one.
-pub fn Camera.close_on(subject: Vector, screen: Screen) -> Camera {
-  span = 330.0
+pub fn Camera.close_on(subject: Vector, span: F64, screen: Screen) -> Camera {
   seen = Vector { x: screen.width, y: screen.height } * (span / screen.frame())
   offset = if screen.width > screen.height {
     Vector { x: 0.23 * seen.x, y: 0.12 * seen.y }

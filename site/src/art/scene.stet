@@ -1,14 +1,14 @@
 // The moving picture. It follows a flight, smoothing what it sees, and is drawn from back to front.
 import browser
 import ../rules/body { Body, radius }
-import ../rules/canyon { Ledge }
+import ../rules/canyon { Layout, Ledge }
 import ../rules/flight { Flight, daylight_seconds }
 import ../rules/growth { Build }
 import ../rules/vector { Vector }
 import ./backdrop { draw_backdrop }
 import ./camera { Bounds, Camera, Screen }
 import ./griffin { Griffin, draw_griffin }
-import ./light { Light }
+import ./light { Light, midnight }
 import ./markers { draw_feather, draw_foothold, draw_puff }
 import ./pen { Pen, at, placed }
 import ./pose { Pose, standing }
@@ -17,46 +17,93 @@ import ./water { draw_river, draw_thermal, draw_waterfall }
 
 const mother_size = 2.3
 
+// `bed` is where the chick will sleep, which is under its mother's chin. `veil` is the darkness
+// that hides a cut from one place to another.
 pub type Scene {
   seed: Int,
   camera: Camera,
   body: Body,
   build: Build,
-  mother: Vector,
+  bed: Vector,
   pose: Pose = standing,
   hour: F64 = 0.0,
   clock: F64 = 0.0,
+  veil: F64 = 1.0,
+  is_flying: Bool = false,
 }
 
 // `seed` chooses the skyline.
 pub fn Scene.new(flight: Flight, screen: Screen, seed: Int) -> Scene {
   chick = flight.chick
-  camera = Camera.close_on(chick.body.position, screen)
-  Scene {
-    seed,
-    camera,
-    body: chick.body,
-    build: chick.build,
-    mother: beside(bed_on(flight.layout.goal)),
-  }
+  camera = Camera.close_on(chick.body.position, 330.0, screen)
+  Scene { seed, camera, body: chick.body, build: chick.build, bed: bed_on(flight.layout.goal) }
 }
 
 fn bed_on(ledge: Ledge) -> Vector { at(ledge.left + 210.0, ledge.height + radius) }
-fn beside(bed: Vector) -> Vector { bed + at(128.0, (mother_size - 1.0) * radius) }
 
 // The share of the way to move in `seconds`, for something that closes a gap at this rate.
 fn easing(rate: F64, seconds: F64) -> F64 { 1.0 - (-rate * seconds).exp() }
 
-// Shows the chick close up, before it sets off.
-pub fn Scene.show_morning(edit self, seconds: F64, screen: Screen) {
+fn Scene.pass(edit self, seconds: F64) {
   @clock += seconds
-  @camera = Camera.close_on(@body.position, screen)
+  @veil = max(@veil - 1.6 * seconds, 0.0)
 }
+
+// Frames the chick, together with its mother if she's beside it.
+fn Scene.portrait(self, screen: Screen) -> Camera {
+  if @body.position.distance_to(@bed) > 1500.0 {
+    return Camera.close_on(@body.position, 330.0, screen)
+  }
+
+  Camera.close_on(@bed + at(105.0, 25.0), 560.0, screen)
+}
+
+pub fn Scene.show_still(edit self, seconds: F64, screen: Screen) {
+  @pass(seconds)
+  @camera = @portrait(screen)
+}
+
+// Cuts to the ledge that the chick set off from, where it spends the night if it was too slow.
+pub fn Scene.carry_back(edit self, layout: Layout, screen: Screen) {
+  @cut_to(layout.start() - at(250.0, 0.0), screen)
+}
+
+pub fn Scene.go_home(edit self, layout: Layout, screen: Screen) {
+  @cut_to(bed_on(layout.goal), screen)
+  @hour = 0.12
+}
+
+fn Scene.cut_to(edit self, bed: Vector, screen: Screen) {
+  @bed = bed
+  @body = Body { position: bed }
+  @pose = standing
+  @camera = @portrait(screen)
+  @veil = 1.0
+}
+
+// The chick drifts down to its bed, the rest of the day races by, and then it grows into `build`.
+pub fn Scene.show_nightfall(edit self, seconds: F64, screen: Screen, build: Build) {
+  @pass(seconds)
+  @is_flying = false
+  @hour = min(@hour + 0.36 * seconds, midnight)
+  @body.position += (@bed - @body.position) * easing(3.0, seconds)
+  @body.pitch -= @body.pitch * easing(5.0, seconds)
+  wanted = Pose { ..standing, spread: min(@body.position.distance_to(@bed) / 25.0, 1.0) }
+  @pose += (wanted - @pose) * easing(8.0, seconds)
+  @camera += (@portrait(screen) - @camera) * easing(2.2, seconds)
+  if @is_asleep() {
+    @build.eagle += (build.eagle - @build.eagle) * easing(1.5, seconds)
+    @build.lion += (build.lion - @build.lion) * easing(1.5, seconds)
+  }
+}
+
+fn Scene.is_asleep(self) -> Bool { @hour >= midnight }
 
 // `ahead` is the time since the flight's last tick, so that motion is even at any frame rate.
 pub fn Scene.show_flight(edit self, seconds: F64, screen: Screen, flight: Flight, ahead: F64) {
   body = flight.chick.body
-  @clock += seconds
+  @pass(seconds)
+  @is_flying = true
   @hour = flight.seconds() / F64(daylight_seconds)
   @body = Body { ..body, position: body.position + body.velocity * ahead }
   @pose += (Pose.of(flight) - @pose) * easing(26.0, seconds)
@@ -72,6 +119,11 @@ pub fn Scene.draw(self, pen: Pen, screen: Screen, flight: Flight) {
   placed(pen, @camera.to_screen(Vector {}, screen), 0.0, at(scale, -scale), () => {
     @draw_canyon(pen, @camera.bounds(screen), flight)
   })
+
+  if @veil > 0.0 {
+    pen.fill_style = Light.at(midnight).zenith.css(opacity: @veil)
+    pen.fill_rect(0, 0, screen.width, screen.height)
+  }
 }
 
 fn Scene.draw_canyon(self, pen: Pen, bounds: Bounds, flight: Flight) {
@@ -79,8 +131,8 @@ fn Scene.draw_canyon(self, pen: Pen, bounds: Bounds, flight: Flight) {
   for x in layout.thermals.filter(x => bounds.is_near(x, 150.0)) { draw_thermal(pen, x, @clock) }
   for rock in flight.rocks { draw_rock(pen, rock, bounds, light) }
   for ledge in layout.perches() { draw_ledge(pen, ledge, bounds, light) }
-  if bounds.is_near(@mother.x, 300.0) { @draw_mother(pen) }
-  @draw_markers(pen, bounds, flight)
+  if bounds.is_near(@bed.x, 450.0) { @draw_mother(pen) }
+  if @is_flying { @draw_markers(pen, bounds, flight) }
   @draw_chick(pen)
   for x in layout.waterfalls.filter(x => bounds.is_near(x, 150.0)) {
     draw_waterfall(pen, x, bounds, light, @clock)
@@ -104,13 +156,21 @@ fn Scene.draw_markers(self, pen: Pen, bounds: Bounds, flight: Flight) {
 // The head stays nearly level however the body swings, as a bird's does.
 fn Scene.draw_chick(self, pen: Pen) {
   nod = 0.05 * (@clock * 2.2).sin() - 0.6 * @body.pitch
-  chick = Griffin { pose: @pose, build: @build, head: 1.15, nod, is_awake: true, clock: @clock }
+  chick = Griffin {
+    pose: @pose,
+    build: @build,
+    head: 1.15,
+    nod,
+    is_awake: not @is_asleep(),
+    clock: @clock,
+  }
+
   placed(pen, @body.position, @body.pitch, at(1.0, 1.0), () => draw_griffin(pen, chick))
 }
 
 // She waves her wings until the chick is close, and then bends her head to it.
 fn Scene.draw_mother(self, pen: Pen) {
-  calling = ((@mother.distance_to(@body.position) - 160.0) / 200.0).clamp(0.0, 1.0)
+  calling = min(@bed.distance_to(@body.position) / 200.0, 1.0)
   mother = Griffin {
     pose: Pose {
       ..standing,
@@ -120,9 +180,10 @@ fn Scene.draw_mother(self, pen: Pen) {
     build: Build { eagle: 1.35, lion: 1.15 },
     head: 0.85,
     nod: 0.55 * calling - 0.45,
-    is_awake: true,
+    is_awake: not @is_asleep(),
     clock: @clock * 0.7 + 1.0,
   }
 
-  placed(pen, @mother, 0.0, at(-mother_size, mother_size), () => draw_griffin(pen, mother))
+  place = @bed + at(140.0, (mother_size - 1.0) * radius)
+  placed(pen, place, 0.0, at(-mother_size, mother_size), () => draw_griffin(pen, mother))
 }

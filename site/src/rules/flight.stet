@@ -8,7 +8,7 @@ import ./vector { Vector }
 
 pub const ticks_per_second = 120
 pub const daylight_seconds = 75
-const tick = 1.0 / F64(ticks_per_second)
+pub const tick = 1.0 / F64(ticks_per_second)
 
 const ticks_to_climb_out = 84
 const feather_range = 62.0

@@ -1,7 +1,7 @@
 // The days that a chick has lived. Only what happened is kept, and its growth is worked out from
 // that, so the two can't disagree.
 import json { Json }
-import ./flight { Flight }
+import ./flight { Flight, tick }
 import ./growth { Build, Halves, divide, nightly_growth }
 import ./stretches { Stretch }
 
@@ -19,6 +19,8 @@ pub fn Day.of(flight: Flight) -> Day {
     work: flight.work(),
   }
 }
+
+pub fn Day.seconds(self) -> F64 { F64(@ticks) * tick }
 
 pub type Journey { pub readonly days: List<Day> = [] }
 pub Journey is Json

@@ -1,0 +1,45 @@
+// Steps that the page's tests share.
+import json
+import test_tabs { BrowserTab, css, open_blank_tab, wait }
+import ./rules/growth { Halves }
+import ./rules/journey { Day, Journey }
+
+pub const canvas = css("canvas")
+
+pub fn strokes(tab: BrowserTab) -> List<Text> { tab.texts(css(".effort small")) }
+pub fn work(tab: BrowserTab) -> List<Text> { tab.texts(css(".effort strong")) }
+pub fn heading(tab: BrowserTab) -> List<Text> { tab.texts(css(".sheet hgroup > *")) }
+
+pub fn day(eagle: Size, lion: Size, has_arrived: Bool = true) -> Day {
+  Day { has_arrived, ticks: 3660, feathers: 10, dunkings: 1, work: Halves { eagle, lion } }
+}
+
+pub fn saved(days: [Day]) -> Text {
+  var journey = Journey()
+  for day in days { _ = journey.sleep(journey.today(), day) }
+  json.encode(journey)
+}
+
+// Opens the page after these days, small and at a low frame rate so that a whole day passes
+// quickly.
+pub fn open_after(days: [Day]) -> BrowserTab {
+  tab = open_blank_tab()
+  tab.resize(640, 400)
+  tab.set_frame_rate(10)
+  tab.store(:local, "journey", saved(days))
+  tab.visit("/")
+  tab
+}
+
+// Keeps to one slow beat, which is enough to get down the first stretch, until night falls.
+pub fn fly_until_night(tab: BrowserTab) {
+  for _ in 0..160 {
+    if tab.count(css(".effort")) == 0 and tab.count(css("h1")) == 0 { break }
+    tab.key_down("space")
+    wait(300ms)
+    tab.key_up("space")
+    wait(200ms)
+  }
+
+  wait(2s)
+}

@@ -1,0 +1,7 @@
+.growth { display: grid; grid-template-columns: 1fr 1fr; gap: 0.6rem }
+.growth > :nth-child(-n + 2) { grid-column: 1 / -1 }
+.growth > :first-child { color: var(--faint) }
+.growth p { display: grid }
+.growth p.lion { text-align: right }
+.growth strong { font: 700 1.6rem var(--font-heading) }
+.growth span { color: var(--cream) }

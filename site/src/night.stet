@@ -1,0 +1,51 @@
+// The card that shows how the day went, and how its work is turned into growth.
+import ./game
+import ./rules/growth { Build, Halves, divide, nightly_growth }
+import ./rules/journey { Day }
+
+pub view Night() {
+  day = Day.of(game.flight)
+
+  <section class="sheet">
+    <hgroup>
+      <p class="eyebrow">"Night {game.day_number} · {game.stretch.title}"</p>
+      <h1>
+        if day.has_arrived { "Safe at her side" } else { "The sun set first" }
+      </h1>
+    </hgroup>
+    if not day.has_arrived {
+      <p class="blurb">"She carries you back to the ledge. You'll be stronger tomorrow."</p>
+    }
+    <ul class="facts">
+      <li>"{day.seconds().to_fixed(1)} s"</li>
+      <li>"{day.feathers} of {game.flight.layout.feathers.size} feathers"</li>
+      <li>{Int(day.dunkings).with_noun("splash", "splashes")}</li>
+    </ul>
+    <Growth work={day.work} before={game.flight.chick.build} after={game.journey.build()}/>
+    <button class="prompt" autofocus on.click={game.wake()}>"Wake up"</button>
+  </section>
+}
+
+view Growth(work: Halves, before: Build, after: Build) {
+  growth = divide(work)
+
+  <div class="growth">
+    <p>"Tonight's {nightly_growth} points of growth are shared by the work that each half did."</p>
+    <div class="split-bar">
+      <i class="eagle" style.flex-grow={growth.eagle}></i>
+      <i class="lion" style.flex-grow={growth.lion}></i>
+    </div>
+    <p class="eagle">
+      <strong>"Eagle +{growth.eagle}"</strong>
+      <span>"{work.eagle.with_commas()} J of flapping"</span>
+      <span>"Wings {percent(before.eagle)} → {percent(after.eagle)}"</span>
+    </p>
+    <p class="lion">
+      <strong>"Lion +{growth.lion}"</strong>
+      <span>"{work.lion.with_commas()} J of kicking"</span>
+      <span>"Legs {percent(before.lion)} → {percent(after.lion)}"</span>
+    </p>
+  </div>
+}
+
+pub fn percent(strength: F64) -> Text { "{(100.0 * strength).to_fixed(0)}%" }

@@ -1,0 +1,72 @@
+import test_tabs { css, wait }
+import ./helpers { day, fly_until_night, heading, open_after, saved, strokes, work }
+
+with test_tabs
+
+test "at sunset the day's work becomes growth, which makes the next day's strokes stronger" {
+  set_time_limit(120s)
+  tab = open_after([])
+
+  // One tap hops off the ledge into the river, and then the chick sits until sunset.
+  tab.press("space")
+  expect work(tab) == ["Eagle 22 J", "Lion 9 J"]
+  wait(78s)
+  expect heading(tab) == ["Night 1 · The First Hop", "The sun set first"]
+  expect tab.texts(css(".facts li")) == ["75.0 s", "0 of 16 feathers", "1 splash"]
+
+  // 22 of 31 joules is 71%. A strength is 1 + 1.2 × points / (points + 900).
+  expect tab.texts(css(".growth .eagle > *"))
+    == ["Eagle +71", "22 J of flapping", "Wings 100% → 109%"]
+  expect tab.texts(css(".growth .lion > *")) == ["Lion +29", "9 J of kicking", "Legs 100% → 104%"]
+
+  // The Space that wakes the chick isn't also a flap.
+  tab.press("space")
+  expect heading(tab) == ["Day 2 · Stretch 1 of 7", "The First Hop"]
+  tab.press("space")
+  expect strokes(tab) == ["1 flap", "1 kick"] and work(tab) == ["Eagle 26 J", "Lion 10 J"]
+}
+
+test "reaching her leads on to the next stretch, and a reload at night grows the chick only once" {
+  set_time_limit(120s)
+  tab = open_after([])
+  fly_until_night(tab)
+  expect heading(tab) == ["Night 1 · The First Hop", "Safe at her side"]
+  tab.reload()
+  expect heading(tab) == ["Day 2 · Stretch 2 of 7", "Stepping Stones"]
+}
+
+test "a key that's still down at nightfall doesn't skip the night, or carry into the morning" {
+  set_time_limit(120s)
+  tab = open_after([])
+  tab.key_down("space")
+  wait(78s)
+  tab.key_repeat("space")
+  tab.key_up("space")
+  tab.press("up")
+  expect tab.texts(css(".growth strong")) == ["Eagle +100", "Lion +0"]
+  tab.click("Wake up")
+  tab.key_down("space")
+  expect strokes(tab) == ["1 flap", "0 kicks"]
+}
+
+test "the morning shows the strengths that the saved nights add up to" {
+  tab = open_after([day(900, 100), day(10, 30, has_arrived: false)])
+  expect heading(tab) == ["Day 3 · Stretch 2 of 7", "Stepping Stones"]
+  expect tab.texts(css(".facts li")) == ["Wings 114%", "Legs 110%"]
+}
+
+test "a day that's finished in another tab replaces the one that's being flown here" {
+  tab = open_after([])
+  tab.key_down("space")
+  tab.store(:local, "journey", saved([day(1, 1)]))
+  wait(200ms)
+  tab.key_up("space")
+  expect heading(tab) == ["Day 2 · Stretch 2 of 7", "Stepping Stones"]
+}
+
+test "a save that can't be read hatches a new chick" {
+  tab = open_after([day(1, 1)])
+  tab.store(:local, "journey", `{"days": [{"work": -1}]}`)
+  tab.reload()
+  expect tab.texts(css("h1")) == ["Half Eagle, Half Lion"]
+}
