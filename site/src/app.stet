@@ -1,6 +1,9 @@
 // Half Eagle, Half Lion: a griffin chick learns to fly with one button.
+import icons { Icon }
+import widgets/dialog
 import ./cards
 import ./game
+import ./home { Home }
 import ./hud { Hud }
 import ./night { Night }
 import ./stage { Stage }
@@ -25,7 +28,20 @@ view Page() {
       :morning => if game.day_number == 1 { <cards.Title/> } else { <cards.Morning/> }
       :paused => <cards.Paused/>
       :night => <Night/>
-      :flying | :dusk | :home => {}
+      :home => <Home/>
+      :flying | :dusk => {}
     }
+    <Tools/>
+    <dialog.ConfirmDialog/>
   </main>
+}
+
+view Tools() {
+  <div class="tools">
+    if game.phase == :flying {
+      <button class="icon" aria-label="Pause" on.click={game.pause()}>
+        <Icon name={icons.pause}/>
+      </button>
+    }
+  </div>
 }

@@ -1,4 +1,5 @@
 // The cards that are shown while the chick is waiting to fly.
+import widgets/dialog
 import ./game
 import ./night { percent }
 import ./rules/stretches { Stretch }
@@ -50,5 +51,25 @@ pub view Paused() {
     <h1>"Paused"</h1>
     <Controls/>
     <p class="prompt">"Hold " <kbd>"Space"</kbd> " or the screen to fly on"</p>
+    // Space on one of these buttons presses it, and doesn't flap.
+    <footer on.keydown={if event.code == "Space" { event.stop_propagation() }}>
+      <button class="ghost" on.click={game.wake()}>"Start the day again"</button>
+      if game.day_number > 1 {
+        <button class="ghost" on.click={ask_to_hatch()}>"Hatch a new chick"</button>
+      }
+    </footer>
   </section>
+}
+
+action ask_to_hatch() {
+  skip if running
+
+  is_sure = await dialog.confirm(
+    "Hatch a new chick?",
+    detail: "This chick's journey and growth will be forgotten.",
+    accept: "Hatch",
+    decline: "Keep this one",
+    is_destructive: true,
+  )
+  if is_sure { game.hatch() }
 }

@@ -45,6 +45,12 @@ pub fn wake() {
   if @phase == :home { @scene.go_home(@flight.layout, screen()) }
 }
 
+// Forgets the journey, and starts another from the nest.
+pub fn hatch() {
+  @saved.set(Journey())
+  wake()
+}
+
 // The press that starts or resumes a flight is a flap like any other.
 pub fn press(button: Button) {
   if not @can_fly { return }

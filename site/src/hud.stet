@@ -3,6 +3,7 @@ import icons { Icon }
 import ./game
 import ./rules/flight { daylight_seconds }
 import ./rules/rhythm { rhythm_of }
+import ./split_bar { SplitBar }
 
 pub view Hud() {
   <Status/>
@@ -52,10 +53,7 @@ view Effort() {
       <strong>"Eagle {@work.eagle.with_commas()} J"</strong>
       <small>{@flaps.with_noun("flap", "flaps")}</small>
     </p>
-    <div class="split-bar">
-      <i class="eagle" style.flex-grow={@work.eagle}></i>
-      <i class="lion" style.flex-grow={@work.lion}></i>
-    </div>
+    <SplitBar halves={@work}/>
     <p class="lion">
       <strong>"Lion {@work.lion.with_commas()} J"</strong>
       <small>{@kicks.with_noun("kick", "kicks")}</small>

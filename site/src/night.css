@@ -1,5 +1,5 @@
 .growth { display: grid; grid-template-columns: 1fr 1fr; gap: 0.6rem }
-.growth > :nth-child(-n + 2) { grid-column: 1 / -1 }
+.growth > :global(:nth-child(-n + 2)) { grid-column: 1 / -1 }
 .growth > :first-child { color: var(--faint) }
 .growth p { display: grid }
 .growth p.lion { text-align: right }

@@ -2,6 +2,7 @@
 import ./game
 import ./rules/growth { Build, Halves, divide, nightly_growth }
 import ./rules/journey { Day }
+import ./split_bar { SplitBar }
 
 pub view Night() {
   day = Day.of(game.flight)
@@ -31,10 +32,7 @@ view Growth(work: Halves, before: Build, after: Build) {
 
   <div class="growth">
     <p>"Tonight's {nightly_growth} points of growth are shared by the work that each half did."</p>
-    <div class="split-bar">
-      <i class="eagle" style.flex-grow={growth.eagle}></i>
-      <i class="lion" style.flex-grow={growth.lion}></i>
-    </div>
+    <SplitBar halves={growth}/>
     <p class="eagle">
       <strong>"Eagle +{growth.eagle}"</strong>
       <span>"{work.eagle.with_commas()} J of flapping"</span>

@@ -35,6 +35,13 @@ pub fn Journey.stretches_done(self) -> Size { @days.count(day => day.has_arrived
 // The stretch to fly next, or none once the chick is home. One that wasn't finished comes again.
 pub fn Journey.stretch(self) -> Stretch? { Stretch.all.get(@stretches_done()) }
 
+pub fn Journey.seconds(self) -> F64 { F64(@days.sum(day => Int(day.ticks))) * tick }
+
+// A stretch that's flown again has its feathers put back, so only finished days count.
+pub fn Journey.feathers(self) -> Int {
+  @days.sum(day => if day.has_arrived { Int(day.feathers) } else { 0 })
+}
+
 pub fn Journey.growth(self) -> Halves {
   claim result.eagle == @days.sum(day => divide(day.work).eagle)
   claim result.lion == @days.sum(day => divide(day.work).lion)

@@ -13,6 +13,8 @@ pub table Stretch | title: Str          | blurb: Str {
   eyrie           | "The Eyrie"         | "Home is at the top of the last cliff. This will take both of you."
 }
 
+pub const feathers_in_canyon = Stretch.all.sum(stretch => stretch.layout().feathers.size)
+
 pub fn Stretch.layout(self) -> Layout {
   match self {
     :first_hop => first_hop()

@@ -1,0 +1,13 @@
+.nights { display: grid; gap: 0.15rem; margin: 0; padding: 0; list-style: none }
+
+.nights li {
+  display: grid;
+  grid-template-columns: 4rem 2.4rem 1fr 2.4rem;
+  gap: 0.5rem;
+  align-items: center;
+  margin: 0;
+  color: var(--faint);
+  font-variant-numeric: tabular-nums;
+}
+
+.nights .eagle { text-align: right }

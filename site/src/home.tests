@@ -1,0 +1,24 @@
+import test_tabs { css }
+import ./helpers { day, heading, open_after }
+
+with test_tabs
+
+test "the ending adds up the journey, and a new chick starts from nothing" {
+  tab = open_after([day(3, 1, has_arrived: false)] + List.filled(7, day(100, 400)))
+  expect heading(tab) == ["Home in 8 days", "Mostly Lion"]
+
+  // The halves have 215 and 585 points. All eight days were flown, but the first one's feathers
+  // were put back.
+  expect tab.texts(css(".facts li"))
+    == ["Wings 123%", "Legs 147%", "244.0 s of flying", "70 of 121 feathers"]
+  expect tab.texts(css(".nights li > .eagle"))[..2] == ["Eagle +75", "Eagle +20"]
+  expect tab.texts(css(".nights li > .lion"))[..2] == ["Lion +25", "Lion +80"]
+  (eagle, lion) = (tab.bounding_boxes(css("i.eagle"))[0], tab.bounding_boxes(css("i.lion"))[0])
+  expect eagle.width.is_near(3.0 * lion.width, 1.0)
+
+  tab.press("up")
+  expect tab.is_visible("Mostly Lion")
+  tab.click("Hatch a new chick")
+  tab.reload()
+  expect tab.texts(css("h1")) == ["Half Eagle, Half Lion"]
+}

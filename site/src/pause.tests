@@ -1,0 +1,42 @@
+import test_tabs { css, wait }
+import ./helpers { canvas, day, heading, open_after, strokes }
+
+with test_tabs
+
+test "a mouse button that's let go over the pause button still kicks, and doesn't pause" {
+  tab = open_after([])
+  tab.point_at(canvas, 200.0, 300.0)
+  tab.pointer_down()
+  tab.hover("Pause")
+  tab.pointer_up()
+  expect strokes(tab) == ["1 flap", "1 kick"] and not tab.is_visible("Paused")
+  tab.click("Pause")
+  expect strokes(tab) == ["1 flap", "1 kick"] and tab.is_visible("Paused")
+  tab.press("space")
+  expect strokes(tab) == ["2 flaps", "2 kicks"] and not tab.is_visible("Paused")
+}
+
+test "starting the day again forgets its work, and nothing grows" {
+  tab = open_after([day(1, 0)])
+  tab.press("space")
+  tab.press("p")
+  tab.press_in("Start the day again", "space")
+  expect heading(tab) == ["Day 2 · Stretch 2 of 7", "Stepping Stones"]
+  expect tab.texts(css(".facts li")) == ["Wings 112%", "Legs 100%"]
+  tab.key_down("space")
+  expect strokes(tab) == ["1 flap", "0 kicks"]
+}
+
+test "a chick is only replaced in mid-journey after a yes" {
+  tab = open_after([day(1, 0)])
+  tab.press("space")
+  tab.press("escape")
+  tab.click("Hatch a new chick")
+  tab.press("up")
+  tab.click("Keep this one")
+  wait(200ms)
+  expect tab.is_visible("Paused") and strokes(tab) == ["1 flap", "1 kick"]
+  tab.click("Hatch a new chick")
+  tab.click("Hatch")
+  expect tab.texts(css("h1")) == ["Half Eagle, Half Lion"]
+}
