@@ -2,7 +2,7 @@
 import storage
 import ./art/camera { Screen }
 import ./art/scene { Scene }
-import ./rules/flight { Button, Flight, tick }
+import ./rules/flight { Button, Flight, Stroke, tick }
 import ./rules/journey { Day, Journey }
 import ./rules/stretches { Stretch }
 
@@ -55,11 +55,15 @@ pub fn hatch() {
 pub fn press(button: Button) {
   if not @can_fly { return }
   @phase = :flying
-  _ = @flight.press(button)
+  show(@flight.press(button))
 }
 
 pub fn release(button: Button) {
-  if @can_fly { _ = @flight.release(button) }
+  if @can_fly { show(@flight.release(button)) }
+}
+
+fn show(made: Stroke?) {
+  if made is some(stroke) { @scene.show_stroke(stroke) }
 }
 
 // Pausing lets go of every button, since a release in another window would never be heard.
@@ -89,7 +93,7 @@ fn fly(seconds: F64) {
   @spare_seconds += seconds
   while @spare_seconds >= tick and @flight.outcome() is none {
     @spare_seconds -= tick
-    _ = @flight.step()
+    for happening in @flight.step() { @scene.show_happening(happening) }
   }
 
   @scene.show_flight(seconds, screen(), @flight, @spare_seconds)

@@ -1,5 +1,6 @@
 // The card that shows how the day went, and how its work is turned into growth.
 import ./game
+import ./route_map { RouteMap }
 import ./rules/growth { Build, Halves, divide, nightly_growth }
 import ./rules/journey { Day }
 import ./split_bar { SplitBar }
@@ -17,6 +18,7 @@ pub view Night() {
     if not day.has_arrived {
       <p class="blurb">"She carries you back to the ledge. You'll be stronger tomorrow."</p>
     }
+    <RouteMap flight={game.flight} steps={game.scene.trail.steps}/>
     <ul class="facts">
       <li>"{day.seconds().to_fixed(1)} s"</li>
       <li>"{day.feathers} of {game.flight.layout.feathers.size} feathers"</li>
@@ -31,7 +33,7 @@ view Growth(work: Halves, before: Build, after: Build) {
   growth = divide(work)
 
   <div class="growth">
-    <p>"Tonight's {nightly_growth} points of growth are shared by the work that each half did."</p>
+    <p>"Each night, {nightly_growth} points of growth go where the work was done."</p>
     <SplitBar halves={growth}/>
     <p class="eagle">
       <strong>"Eagle +{growth.eagle}"</strong>

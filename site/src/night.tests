@@ -1,7 +1,11 @@
-import test_tabs { css, wait }
+import test_tabs { BrowserTab, css, wait }
 import ./helpers { day, fly_until_night, heading, open_after, saved, strokes, work }
 
 with test_tabs
+
+fn map_coordinate(tab: BrowserTab, name: Str) -> F64 {
+  tab.attribute(css("circle"), name)?.to_float() else panic("the map's dot has no {name}")
+}
 
 test "at sunset the day's work becomes growth, which makes the next day's strokes stronger" {
   set_time_limit(120s)
@@ -13,6 +17,11 @@ test "at sunset the day's work becomes growth, which makes the next day's stroke
   wait(78s)
   expect heading(tab) == ["Night 1 · The First Hop", "The sun set first"]
   expect tab.texts(css(".facts li")) == ["75.0 s", "0 of 16 feathers", "1 splash"]
+
+  // The map has the one spring, 233 from the left of a map that's 8,560 wide and 1,000 high.
+  expect tab.count(css("circle")) == 1
+  expect map_coordinate(tab, "cx").is_near(233.0 / 8560.0 * 400.0, 0.01)
+  expect map_coordinate(tab, "cy").is_near(0.57 * 80.0, 0.01)
 
   // 22 of 31 joules is 71%. A strength is 1 + 1.2 × points / (points + 900).
   expect tab.texts(css(".growth .eagle > *"))

@@ -2,7 +2,7 @@
 import browser
 import ../rules/body { Body, radius }
 import ../rules/canyon { Layout, Ledge }
-import ../rules/flight { Flight, daylight_seconds }
+import ../rules/flight { Flight, Happening, Stroke, daylight_seconds }
 import ../rules/growth { Build }
 import ../rules/vector { Vector }
 import ./backdrop { draw_backdrop }
@@ -10,21 +10,27 @@ import ./camera { Bounds, Camera, Screen }
 import ./griffin { Griffin, draw_griffin }
 import ./light { Light, midnight }
 import ./markers { draw_feather, draw_foothold, draw_puff }
+import ./nest { draw_nest, draw_snores }
 import ./pen { Pen, at, placed }
 import ./pose { Pose, standing }
+import ./specks { Specks }
 import ./terrain { draw_ledge, draw_rock }
+import ./trail { Trail }
 import ./water { draw_river, draw_thermal, draw_waterfall }
 
 const mother_size = 2.3
 
-// `bed` is where the chick will sleep, which is under its mother's chin. `veil` is the darkness
-// that hides a cut from one place to another.
+// `nest` is where the chick woke, and `bed` is where it will sleep, which is under its mother's
+// chin. `veil` is the darkness that hides a cut from one place to another.
 pub type Scene {
   seed: Int,
   camera: Camera,
   body: Body,
   build: Build,
+  nest: Vector,
   bed: Vector,
+  pub readonly trail: Trail,
+  specks: Specks = Specks(),
   pose: Pose = standing,
   hour: F64 = 0.0,
   clock: F64 = 0.0,
@@ -36,7 +42,15 @@ pub type Scene {
 pub fn Scene.new(flight: Flight, screen: Screen, seed: Int) -> Scene {
   chick = flight.chick
   camera = Camera.close_on(chick.body.position, 330.0, screen)
-  Scene { seed, camera, body: chick.body, build: chick.build, bed: bed_on(flight.layout.goal) }
+  Scene {
+    seed,
+    camera,
+    body: chick.body,
+    build: chick.build,
+    nest: flight.layout.start(),
+    bed: bed_on(flight.layout.goal),
+    trail: Trail(chick.body.position),
+  }
 }
 
 fn bed_on(ledge: Ledge) -> Vector { at(ledge.left + 210.0, ledge.height + radius) }
@@ -46,6 +60,7 @@ fn easing(rate: F64, seconds: F64) -> F64 { 1.0 - (-rate * seconds).exp() }
 
 fn Scene.pass(edit self, seconds: F64) {
   @clock += seconds
+  @specks.advance(seconds)
   @veil = max(@veil - 1.6 * seconds, 0.0)
 }
 
@@ -65,7 +80,7 @@ pub fn Scene.show_still(edit self, seconds: F64, screen: Screen) {
 
 // Cuts to the ledge that the chick set off from, where it spends the night if it was too slow.
 pub fn Scene.carry_back(edit self, layout: Layout, screen: Screen) {
-  @cut_to(layout.start() - at(250.0, 0.0), screen)
+  @cut_to(layout.start() - at(220.0, 0.0), screen)
 }
 
 pub fn Scene.go_home(edit self, layout: Layout, screen: Screen) {
@@ -74,6 +89,7 @@ pub fn Scene.go_home(edit self, layout: Layout, screen: Screen) {
 }
 
 fn Scene.cut_to(edit self, bed: Vector, screen: Screen) {
+  @nest = bed
   @bed = bed
   @body = Body { position: bed }
   @pose = standing
@@ -106,9 +122,26 @@ pub fn Scene.show_flight(edit self, seconds: F64, screen: Screen, flight: Flight
   @is_flying = true
   @hour = flight.seconds() / F64(daylight_seconds)
   @body = Body { ..body, position: body.position + body.velocity * ahead }
+  @trail.extend(@body.position, flight.is_spread())
   @pose += (Pose.of(flight) - @pose) * easing(26.0, seconds)
   wanted = Camera.following(@body.position + at(0.25 * body.velocity.x, 0.0), screen)
   @camera += (wanted - @camera) * easing(3.5, seconds)
+}
+
+pub fn Scene.show_stroke(edit self, stroke: Stroke) {
+  match stroke.move {
+    :flap => @specks.add(:downwash, stroke.position - at(0.0, 30.0))
+    :spring(spot) => @specks.add(:dust, spot)
+    :swing => return
+  }
+}
+
+pub fn Scene.show_happening(edit self, happening: Happening) {
+  match happening {
+    :caught_feather(place) => @specks.add(:glitter, place)
+    :splashed => @specks.add(:spray, at(@body.position.x, 0.0))
+    :climbed_out => @veil = 0.6
+  }
 }
 
 pub fn Scene.draw(self, pen: Pen, screen: Screen, flight: Flight) {
@@ -131,9 +164,13 @@ fn Scene.draw_canyon(self, pen: Pen, bounds: Bounds, flight: Flight) {
   for x in layout.thermals.filter(x => bounds.is_near(x, 150.0)) { draw_thermal(pen, x, @clock) }
   for rock in flight.rocks { draw_rock(pen, rock, bounds, light) }
   for ledge in layout.perches() { draw_ledge(pen, ledge, bounds, light) }
+  draw_nest(pen, @nest - at(0.0, radius))
+  if @nest != @bed { draw_nest(pen, @bed - at(0.0, radius)) }
   if bounds.is_near(@bed.x, 450.0) { @draw_mother(pen) }
   if @is_flying { @draw_markers(pen, bounds, flight) }
   @draw_chick(pen)
+  if @is_asleep() { draw_snores(pen, @bed + at(25.0, 40.0), @clock) }
+  @specks.draw(pen)
   for x in layout.waterfalls.filter(x => bounds.is_near(x, 150.0)) {
     draw_waterfall(pen, x, bounds, light, @clock)
   }
@@ -142,6 +179,7 @@ fn Scene.draw_canyon(self, pen: Pen, bounds: Bounds, flight: Flight) {
 }
 
 fn Scene.draw_markers(self, pen: Pen, bounds: Bounds, flight: Flight) {
+  @trail.draw(pen)
   for place in flight.feathers_left.filter(place => bounds.is_near(place.x, 50.0)) {
     draw_feather(pen, place, @clock)
   }
