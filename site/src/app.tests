@@ -10,7 +10,7 @@ test "the first press starts the flight with a flap, and its release kicks" {
   expect tab.count(css("h1")) == 0
   expect strokes(tab) == ["1 flap", "0 kicks"] and work(tab) == ["Eagle 22 J", "Lion 0 J"]
   tab.key_up("space")
-  expect strokes(tab) == ["1 flap", "1 kick"] and work(tab) == ["Eagle 22 J", "Lion 9 J"]
+  expect strokes(tab) == ["1 flap", "1 kick"] and work(tab) == ["Eagle 22 J", "Lion 6 J"]
 }
 
 test "a held key's repeats don't flap, and other keys do nothing" {
@@ -85,8 +85,8 @@ test "following the first hints leads off the ledge, into a glide and through th
   wait(2s)
   expect tab.texts(css(".rhythm")) == ["Gliding"]
 
-  // The chick is about 830 along a course of 8,060, which is past three of the feathers.
-  expect progress(tab) == "10" and tab.texts(css("#feathers")) == ["3/16 feathers"]
+  // The chick is about 770 along a course of 8,060, which is past three of the feathers.
+  expect progress(tab) == "9" and tab.texts(css("#feathers")) == ["3/16 feathers"]
 }
 
 test "daylight only runs down during the flight" {

@@ -11,28 +11,28 @@ test "at sunset the day's work becomes growth, which makes the next day's stroke
   set_time_limit(120s)
   tab = open_after([])
 
-  // One tap hops off the ledge into the river, and then the chick sits until sunset.
+  // The chick makes one small hop, and then sits until sunset.
   tab.press("space")
-  expect work(tab) == ["Eagle 22 J", "Lion 9 J"]
+  expect work(tab) == ["Eagle 22 J", "Lion 6 J"]
   wait(78s)
   expect heading(tab) == ["Night 1 · The First Hop", "The sun set first"]
-  expect tab.texts(css(".facts li")) == ["75.0 s", "0 of 16 feathers", "1 splash"]
+  expect tab.texts(css(".facts li")) == ["75.0 s", "0 of 16 feathers", "0 splashes"]
 
   // The map has the one spring, 233 from the left of a map that's 8,560 wide and 1,000 high.
   expect tab.count(css("circle")) == 1
   expect map_coordinate(tab, "cx").is_near(233.0 / 8560.0 * 400.0, 0.01)
   expect map_coordinate(tab, "cy").is_near(0.57 * 80.0, 0.01)
 
-  // 22 of 31 joules is 71%. A strength is 1 + 1.2 × points / (points + 900).
+  // 22 of 28 joules is 79%. A strength is 1 + 1.2 × points / (points + 900).
   expect tab.texts(css(".growth .eagle > *"))
-    == ["Eagle +71", "22 J of flapping", "Wings 100% → 109%"]
-  expect tab.texts(css(".growth .lion > *")) == ["Lion +29", "9 J of kicking", "Legs 100% → 104%"]
+    == ["Eagle +79", "22 J of flapping", "Wings 100% → 110%"]
+  expect tab.texts(css(".growth .lion > *")) == ["Lion +21", "6 J of kicking", "Legs 100% → 103%"]
 
   // The Space that wakes the chick isn't also a flap.
   tab.press("space")
   expect heading(tab) == ["Day 2 · Stretch 1 of 7", "The First Hop"]
   tab.press("space")
-  expect strokes(tab) == ["1 flap", "1 kick"] and work(tab) == ["Eagle 26 J", "Lion 10 J"]
+  expect strokes(tab) == ["1 flap", "1 kick"] and work(tab) == ["Eagle 26 J", "Lion 6 J"]
 }
 
 test "reaching her leads on to the next stretch, and a reload at night grows the chick only once" {

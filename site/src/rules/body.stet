@@ -28,7 +28,7 @@ pub fn work_between(before: Body, after: Body) -> Size {
 // With the wings folded, the air only slows the body down.
 pub fn Body.fall(edit self, seconds: F64) {
   @settle(seconds, pitch: -0.1, stiffness: 9.0)
-  @drift(seconds, drag: 0.00045)
+  @drift(seconds, drag: 0.35)
 }
 
 // Spread wings push back on the air that meets them from below. So a dive turns height into speed,
@@ -37,13 +37,13 @@ pub fn Body.glide(edit self, seconds: F64, span: F64, updraft: F64) {
   airflow = @velocity - up * updraft
   lift = heading(@pitch).perpendicular()
   pressure = max(-airflow.dot(lift), 0.0)
-  grip = span * (4.5 + 0.032 * airflow.length())
+  grip = span * (4.5 + 0.044 * airflow.length())
   @velocity += lift * (pressure * min(grip * seconds, 1.0))
 
   // A slow glide drops its nose to pick up speed.
-  slowness = (1.0 - @velocity.x / 330.0).clamp(0.0, 1.0)
-  @settle(seconds, pitch: -0.13 / span.sqrt() - 0.3 * slowness, stiffness: 22.0)
-  @drift(seconds, drag: 0.0011 / span)
+  slowness = (1.0 - @velocity.x / 280.0).clamp(0.0, 1.0)
+  @settle(seconds, pitch: -0.115 / span.sqrt() - 0.3 * slowness, stiffness: 22.0)
+  @drift(seconds, drag: 0.38 / span.sqrt())
 }
 
 // The river holds the body at its surface, and soon stops it.
@@ -60,7 +60,7 @@ fn Body.settle(edit self, seconds: F64, pitch: F64, stiffness: F64) {
 
 fn Body.drift(edit self, seconds: F64, drag: F64) {
   @velocity.y -= gravity * seconds
-  @velocity *= 1.0 / (1.0 + drag * @velocity.length() * seconds)
+  @velocity *= 1.0 / (1.0 + drag * seconds)
 
   // The chick can't turn round, so it isn't left to sail off tail first after a bump.
   if @velocity.x < 0.0 { @velocity.x /= 1.0 + 8.0 * seconds }

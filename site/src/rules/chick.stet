@@ -6,8 +6,8 @@ import ./rock { Contact, Rock, nearest_contact }
 import ./vector { Vector, heading, up }
 
 const seconds_to_raise_wings = 0.17
-const seconds_to_coil_legs = 0.3
-const puff_per_flap = 0.08
+const seconds_to_coil_legs = 0.28
+const puff_per_flap = 0.095
 const winded_puff = 0.2
 
 // `wind_up`, `coil` and `puff` each run from 0 to 1. Puff is the breath that the wings have left.
@@ -35,12 +35,12 @@ pub fn Chick.is_winded(self) -> Bool { @puff < winded_puff }
 pub fn Chick.flap(edit self) {
   effort = 0.15 + 0.85 * @wind_up * @wind_up
   power = effort * (0.25 + 0.75 * min(@puff / winded_puff, 1.0))
-  thrust = heading((@body.pitch - 0.1).clamp(-0.3, 0.05)).perpendicular()
+  thrust = heading((@body.pitch - 0.1).clamp(-0.14, 0.05)).perpendicular()
   checked_fall = max(-@body.velocity.y, 0.0) * 0.8
   @body.velocity += (thrust * (320.0 * @build.eagle) + up * checked_fall) * power
   @body.spin += 5.0 * power * @build.eagle
   @wind_up = 0.0
-  @rest(-puff_per_flap * (0.3 + 0.7 * effort))
+  @rest(-puff_per_flap * (0.45 + 0.55 * effort))
 }
 
 // Kicks the legs once, and returns the spot that the paws sprang from, if they found one.
@@ -49,7 +49,7 @@ pub fn Chick.kick(edit self, rocks: [Rock]) -> Contact? {
     == any rock in rocks { rock.contact(old @body.rump(), old @reach()) is not none }
   claim if result is none { identical(@body, Body { ..old @body, spin: @body.spin }) }
 
-  power = (0.35 + 0.65 * @coil) * @build.lion
+  power = (0.2 + 0.8 * @coil * @coil) * @build.lion
   foothold = @foothold(rocks)
   match foothold {
     some(contact) => @spring(contact.normal, power)
@@ -65,16 +65,16 @@ pub fn Chick.kick(edit self, rocks: [Rock]) -> Contact? {
 fn Chick.spring(edit self, normal: Vector, power: F64) {
   landing = normal * max(-@body.velocity.dot(normal), 0.0)
   push = if normal.x < -0.75 and normal.y >= 0.0 {
-    up * (380.0 * power + max(-@body.velocity.y, 0.0))
+    up * (450.0 * power + max(-@body.velocity.y, 0.0))
   } else {
     // The faster the rock goes by, the less the paws can add.
-    traction = (1.0 - @body.velocity.x / (1100.0 * @build.lion)).clamp(0.0, 1.0)
-    rise = if normal.y < 0.0 { -130.0 } else { 200.0 + 100.0 * normal.y }
+    traction = (1.0 - @body.velocity.x / (1200.0 * @build.lion)).clamp(0.0, 1.0)
+    rise = if normal.y < 0.0 { -130.0 } else { 240.0 + 100.0 * normal.y }
     Vector { x: 360.0 * traction * power, y: rise * power.sqrt() }
   }
 
   @body.velocity += landing + push
-  @rest(0.1)
+  @rest(0.15 * @coil)
 }
 
 // Gives the wings some of their breath back.

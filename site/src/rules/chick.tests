@@ -45,19 +45,19 @@ test "a kick in midair only swings the rump up" {
 }
 
 test "a kick within reach of the ground springs forward and up" {
-  expect kicked(chick_at(500.0, 170.0), ground).body.velocity == Vector { x: 360.0, y: 300.0 }
+  expect kicked(chick_at(500.0, 170.0), ground).body.velocity == Vector { x: 360.0, y: 340.0 }
 }
 
 test "a kick springs forward off a roof, and straight up a wall" {
   off_roof = kicked(chick_at(500.0, 260.0), [rock.overhang(0.0, 1000.0, 300.0)]).body.velocity
   expect off_roof == Vector { x: 360.0, y: -130.0 }
   up_wall = kicked(chick_at(-50.0, 50.0), ground).body.velocity
-  expect up_wall == Vector { y: 380.0 }
+  expect up_wall == Vector { y: 450.0 }
 }
 
 test "legs that haven't coiled spring less far" {
   hasty = Chick { ..chick_at(500.0, 170.0), coil: 0.0 }
-  expect kicked(hasty, ground).body.velocity.x.is_near(126.0, 1e-9)
+  expect kicked(hasty, ground).body.velocity.x.is_near(72.0, 1e-9)
 }
 
 test "growth strengthens the half that grew, and not the other" {

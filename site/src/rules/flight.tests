@@ -45,11 +45,11 @@ test "work goes to the half that did it" {
   _ = flight.press(space)
   expect flight.work() == Halves { eagle: 22 }
 
-  // Uncoiled legs push 0.35 of 3.6 m/s forward, less 3% for speed, and √0.35 of 3 m/s up.
+  // Uncoiled legs push 0.2 of 3.6 m/s forward, less 3% for speed, and √0.2 of 3.4 m/s up.
   _ = flight.release(space)
-  expect flight.work() == Halves { eagle: 22, lion: 9 }
+  expect flight.work() == Halves { eagle: 22, lion: 6 }
   _ = flight.pass(600)
-  expect flight.work() == Halves { eagle: 22, lion: 9 }
+  expect flight.work() == Halves { eagle: 22, lion: 6 }
 }
 
 test "a feather is caught once" {

@@ -38,8 +38,9 @@ fn raised(style: pilot.Style) -> Journey {
   journey
 }
 
-test "a week of flying raises an eagle, and a week of bounding raises a lion" {
-  (flier, bounder) = (raised(:flier), raised(:bounder))
+test "a week of flapping raises an eagle, a week of kicking a lion, and some of each a griffin" {
+  (flier, bounder, scrambler) = (raised(:flier), raised(:bounder), raised(:scrambler))
   expect flier.days.size == 7 and flier.nature() == :eagle
-  expect bounder.days.size == 7 and bounder.nature() == :lion
+  expect bounder.days.size == 7 and bounder.nature() == :griffin
+  expect scrambler.days.size == 7 and scrambler.nature() == :lion
 }

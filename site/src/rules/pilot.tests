@@ -4,10 +4,12 @@ import ./flight { Button, Flight }
 const button = Button.key("Space")
 const ticks_per_look = 10
 
-// A `flier` keeps well above the rocks, and a `bounder` drops onto them to spring.
+// A `flier` keeps well above the rocks, and a `bounder` drops onto them to spring. A `scrambler`
+// doesn't even climb for a cliff, but flies into it and kicks its way up.
 pub table Style | clearance: F64 {
   flier         | 170.0
   bounder       | 15.0
+  scrambler     | 15.0
 }
 
 pub fn play(edit flight: Flight, style: Style) {
@@ -22,7 +24,7 @@ fn wants_to_hold(flight: Flight, style: Style) -> Bool {
   (x, y) = (chick.body.position.x, chick.body.position.y + chick.body.velocity.y * 0.2)
   waited = flight.seconds() - (flight.strokes.last()?.seconds else -1.0)
   ceiling = ceiling_ahead(flight, x)
-  is_low = y < min(floor_ahead(flight, x) + style.clearance, ceiling - 120.0)
+  is_low = y < min(floor_ahead(flight, x, style) + style.clearance, ceiling - 120.0)
   if not flight.is_spread() {
     if chick.is_standing and chick.puff < 0.8 { return false }
 
@@ -36,10 +38,10 @@ fn wants_to_hold(flight: Flight, style: Style) -> Bool {
   not (y > ceiling or (waited > 0.15 and (is_low or can_spring)))
 }
 
-fn floor_ahead(flight: Flight, x: F64) -> F64 {
+fn floor_ahead(flight: Flight, x: F64, style: Style) -> F64 {
   var floor = 70.0
   for ledge in flight.layout.perches() {
-    if x < ledge.right {
+    if x < ledge.right and style != :scrambler {
       floor = max(floor, ledge.height - max(ledge.left - x - 150.0, 0.0) * 0.6)
     }
   }

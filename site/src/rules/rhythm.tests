@@ -43,7 +43,13 @@ test "mashing is flailing, and gets less high than a steady beat" {
 
 test "letting go at each landing is bounding" {
   var flight = starting_at(20.0)
-  flight.beat(3, hold: 125, rest: 5)
+  for _ in 0..3 {
+    _ = flight.press(button)
+    _ = flight.step()
+    while not flight.chick.is_standing { _ = flight.step() }
+    _ = flight.release(button)
+  }
+
   expect rhythm_of(flight) == :bounding
 }
 

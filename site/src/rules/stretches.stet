@@ -1,5 +1,5 @@
-// The seven stretches of canyon between the nest and the eyrie. A hatchling's bound is about 500
-// long, a glide sinks about 1 in 4, and a full breath climbs about 600.
+// The seven stretches of canyon between the nest and the eyrie. A hatchling's bound is about 600
+// long, a glide sinks about 1 in 3, and a full breath climbs about 500.
 import ./canyon { Hint, Layout, Ledge }
 import ./vector { Vector }
 
@@ -79,13 +79,13 @@ fn long_water() -> Layout {
     nest: nest(520),
     ledges: [ledge(2700, 3100, 90), ledge(5500, 5900, 330), ledge(8300, 8600, 80)],
     goal: goal(10_500, 300),
-    thermals: [1200.0, 2200.0, 3800.0, 4900.0, 7000.0, 7800.0, 9300.0, 10_000.0],
-    feathers: trail((500, 500), (950, 390), 3)
-      + trail((1500, 600), (2000, 490), 3)
-      + trail((4100, 520), (4650, 400), 3)
-      + trail((6200, 450), (6750, 320), 3)
-      + trail((8050, 700), (8950, 500), 4)
-      + trail((9600, 620), (9850, 560), 2),
+    thermals: [1500.0, 4000.0, 5100.0, 7400.0, 9700.0],
+    feathers: trail((500, 640), (1100, 450), 3)
+      + trail((1850, 640), (2450, 450), 3)
+      + trail((4300, 430), (4800, 280), 3)
+      + trail((6200, 480), (6900, 270), 3)
+      + trail((7750, 480), (8650, 200), 4)
+      + trail((9950, 440), (10_300, 400), 2),
     hints: [
       hint(-500, "Keep your wings spread in the rising air, and it will carry you up."),
       hint(3100, "To stretch a glide, let go for a blink and press again."),
@@ -155,7 +155,7 @@ fn veils() -> Layout {
     goal: goal(10_700, 160),
     thermals: [3750.0, 5450.0, 8800.0],
     waterfalls: [750.0, 2500.0, 4200.0, 5850.0, 6100.0, 7750.0, 9200.0, 10_250.0],
-    feathers: trail((400, 520), (1000, 300), 3)
+    feathers: trail((450, 630), (1050, 470), 3)
       + trail((1830, 240), (2700, 240), 3)
       + trail((3950, 560), (4450, 460), 3)
       + trail((5650, 680), (6250, 380), 3)
