@@ -29,6 +29,7 @@ pub view Morning() {
     <ul class="facts">
       <li class="eagle">"Wings {percent(build.eagle)}"</li>
       <li class="lion">"Legs {percent(build.lion)}"</li>
+      <li>"Your mother took {game.stretch.par} s"</li>
     </ul>
     <p class="prompt">"Hold " <kbd>"Space"</kbd> " or the screen to fly"</p>
   </section>

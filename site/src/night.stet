@@ -3,6 +3,7 @@ import ./game
 import ./route_map { RouteMap }
 import ./rules/growth { Build, Halves, divide, nightly_growth }
 import ./rules/journey { Day }
+import ./rules/stretches { Stretch }
 import ./split_bar { SplitBar }
 
 pub view Night() {
@@ -11,22 +12,27 @@ pub view Night() {
   <section class="sheet">
     <hgroup>
       <p class="eyebrow">"Night {game.day_number} · {game.stretch.title}"</p>
-      <h1>
-        if day.has_arrived { "Safe at her side" } else { "The sun set first" }
-      </h1>
+      <h1>{headline(day, game.stretch)}</h1>
     </hgroup>
     if not day.has_arrived {
       <p class="blurb">"She carries you back to the ledge. You'll be stronger tomorrow."</p>
     }
     <RouteMap flight={game.flight} steps={game.scene.trail.steps}/>
     <ul class="facts">
-      <li>"{day.seconds().to_fixed(1)} s"</li>
+      <li>
+        "{day.seconds().to_fixed(1)} s" if day.has_arrived { " (she took {game.stretch.par})" }
+      </li>
       <li>"{day.feathers} of {game.flight.layout.feathers.size} feathers"</li>
       <li>{Int(day.dunkings).with_noun("splash", "splashes")}</li>
     </ul>
     <Growth work={day.work} before={game.flight.chick.build} after={game.journey.build()}/>
     <button class="prompt" autofocus on.click={game.wake()}>"Wake up"</button>
   </section>
+}
+
+fn headline(day: Day, stretch: Stretch) -> Str {
+  if not day.has_arrived { return "The sun set first" }
+  if day.beats_par(stretch) { "You beat her time!" } else { "Safe at her side" }
 }
 
 view Growth(work: Halves, before: Build, after: Build) {

@@ -7,6 +7,11 @@ fn map_coordinate(tab: BrowserTab, name: Str) -> F64 {
   tab.attribute(css("circle"), name)?.to_float() else panic("the map's dot has no {name}")
 }
 
+test "only a time under the mother's beats it" {
+  expect headline(Day { ..day(1, 1), ticks: 25 * 120 - 1 }, :stones) == "You beat her time!"
+  expect headline(Day { ..day(1, 1), ticks: 25 * 120 }, :stones) == "Safe at her side"
+}
+
 test "at sunset the day's work becomes growth, which makes the next day's strokes stronger" {
   set_time_limit(120s)
   tab = open_after([])
@@ -61,7 +66,7 @@ test "a key that's still down at nightfall doesn't skip the night, or carry into
 test "the morning shows the strengths that the saved nights add up to" {
   tab = open_after([day(900, 100), day(10, 30, has_arrived: false)])
   expect heading(tab) == ["Day 3 · Stretch 2 of 7", "Stepping Stones"]
-  expect tab.texts(css(".facts li")) == ["Wings 114%", "Legs 110%"]
+  expect tab.texts(css(".facts li")) == ["Wings 114%", "Legs 110%", "Your mother took 25 s"]
 }
 
 test "a day that's finished in another tab replaces the one that's being flown here" {

@@ -22,7 +22,7 @@ test "starting the day again forgets its work, and nothing grows" {
   tab.press("p")
   tab.press_in("Start the day again", "space")
   expect heading(tab) == ["Day 2 · Stretch 2 of 7", "Stepping Stones"]
-  expect tab.texts(css(".facts li")) == ["Wings 112%", "Legs 100%"]
+  expect tab.texts(css(".facts li")) == ["Wings 112%", "Legs 100%", "Your mother took 25 s"]
   tab.key_down("space")
   expect strokes(tab) == ["1 flap", "0 kicks"]
 }

@@ -22,6 +22,10 @@ pub fn Day.of(flight: Flight) -> Day {
 
 pub fn Day.seconds(self) -> F64 { F64(@ticks) * tick }
 
+pub fn Day.beats_par(self, stretch: Stretch) -> Bool {
+  @has_arrived and @seconds() < F64(stretch.par)
+}
+
 pub type Journey { pub readonly days: List<Day> = [] }
 pub Journey is Json
 

@@ -44,3 +44,10 @@ test "a week of flapping raises an eagle, a week of kicking a lion, and some of 
   expect bounder.days.size == 7 and bounder.nature() == :griffin
   expect scrambler.days.size == 7 and scrambler.nature() == :lion
 }
+
+test "good play beats the mother's time on every stretch, and flapping alone never does" {
+  (bounder, flier) = (raised(:bounder), raised(:flier))
+  for i, stretch in Stretch.all {
+    expect bounder.days[i].beats_par(stretch) and not flier.days[i].beats_par(stretch)
+  }
+}

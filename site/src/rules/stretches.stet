@@ -3,14 +3,15 @@
 import ./canyon { Hint, Layout, Ledge }
 import ./vector { Vector }
 
-pub table Stretch | title: Str          | blurb: Str {
-  first_hop       | "The First Hop"     | "Your mother has flown on ahead. She seems to think that you'll follow."
-  stones          | "Stepping Stones"   | "The river runs low here. Your back half has been looking forward to it."
-  long_water      | "The Long Water"    | "There's hardly a rock in sight, but warm air rises off the pools."
-  stair           | "The Giant's Stair" | "Every step is taller than you are. Beat up to it, or scramble."
-  teeth           | "The Teeth"         | "The roof comes down low. A rock is a rock, even upside down."
-  veils           | "Veil Falls"        | "Falling water is heavy. Come at it high, or come at it fast."
-  eyrie           | "The Eyrie"         | "Home is at the top of the last cliff. This will take both of you."
+// `par` is how many seconds the mother takes, which is a time to beat.
+pub table Stretch | par: Int | title: Str          | blurb: Str {
+  first_hop       | 23       | "The First Hop"     | "Your mother has flown on ahead. She seems to think that you'll follow."
+  stones          | 25       | "Stepping Stones"   | "The river runs low here. Your back half has been looking forward to it."
+  long_water      | 36       | "The Long Water"    | "There's hardly a rock in sight, but warm air rises off the pools."
+  stair           | 28       | "The Giant's Stair" | "Every step is taller than you are. Beat up to it, or scramble."
+  teeth           | 28       | "The Teeth"         | "The roof comes down low. A rock is a rock, even upside down."
+  veils           | 29       | "Veil Falls"        | "Falling water is heavy. Come at it high, or come at it fast."
+  eyrie           | 34       | "The Eyrie"         | "Home is at the top of the last cliff. This will take both of you."
 }
 
 pub const feathers_in_canyon = Stretch.all.sum(stretch => stretch.layout().feathers.size)
