@@ -6,6 +6,7 @@ import ./game
 import ./home { Home }
 import ./hud { Hud }
 import ./night { Night }
+import ./sound
 import ./stage { Stage }
 
 fn is_flight_key(event: KeyEvent) -> Bool { event.code is "Space" | "ArrowUp" }
@@ -13,6 +14,7 @@ fn is_flight_key(event: KeyEvent) -> Bool { event.code is "Space" | "ArrowUp" }
 fn key_down(event: KeyEvent) {
   if event.ctrl or event.meta or event.alt { return }
   if event.key is "Escape" | "p" | "P" { game.pause() }
+  if event.key is "m" | "M" and not event.repeat { sound.toggle() }
   if not is_flight_key(event) { return }
 
   // At night a fresh press is left to the button that has the focus.
@@ -43,5 +45,8 @@ view Tools() {
         <Icon name={icons.pause}/>
       </button>
     }
+    <button class="icon" aria-label="Sound" aria-pressed={sound.is_on} on.click={sound.toggle()}>
+      <Icon name={if sound.is_on { icons.volume_2 } else { icons.volume_x }}/>
+    </button>
   </div>
 }

@@ -109,3 +109,15 @@ test "the rock lights up under coiled legs" {
   lit = tab.color_at(canvas, 278.0, 293.0)
   expect (lit.r, lit.g, lit.b) == (255, 248, 214)
 }
+
+test "muting is remembered, and Space still flies after the button has been clicked" {
+  tab = open_tab("/")
+  expect tab.attribute("Sound", "aria-pressed") == "true"
+  tab.click("Sound")
+  tab.press("space")
+  expect strokes(tab) == ["1 flap", "1 kick"]
+  tab.reload()
+  expect tab.attribute("Sound", "aria-pressed") == "false"
+  tab.press("m")
+  expect tab.attribute("Sound", "aria-pressed") == "true"
+}

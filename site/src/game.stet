@@ -2,9 +2,10 @@
 import storage
 import ./art/camera { Screen }
 import ./art/scene { Scene }
-import ./rules/flight { Button, Flight, Stroke, tick }
+import ./rules/flight { Button, Flight, Happening, Stroke, tick }
 import ./rules/journey { Day, Journey }
 import ./rules/stretches { Stretch }
+import ./sound
 
 // Dusk is long enough for the player to stop pressing before the night's button appears.
 const dusk_length = 2s
@@ -55,15 +56,33 @@ pub fn hatch() {
 pub fn press(button: Button) {
   if not @can_fly { return }
   @phase = :flying
-  show(@flight.press(button))
+  show_stroke(@flight.press(button))
 }
 
 pub fn release(button: Button) {
-  if @can_fly { show(@flight.release(button)) }
+  if @can_fly { show_stroke(@flight.release(button)) }
 }
 
-fn show(made: Stroke?) {
-  if made is some(stroke) { @scene.show_stroke(stroke) }
+fn show_stroke(made: Stroke?) {
+  stroke = made else return
+  @scene.show_stroke(stroke)
+
+  // A stroke that did more work is louder.
+  force = min(0.25 + F64(stroke.work) / 40.0, 1.0)
+  match stroke.move {
+    :flap => sound.play(:flap, force: force)
+    :swing => sound.play(:swing)
+    :spring(_) => sound.play(:spring, force: force)
+  }
+}
+
+fn show_happening(happening: Happening) {
+  @scene.show_happening(happening)
+  match happening {
+    :caught_feather(_) => sound.play(:feather)
+    :splashed => sound.play(:splash)
+    :climbed_out => return
+  }
 }
 
 // Pausing lets go of every button, since a release in another window would never be heard.
@@ -93,7 +112,7 @@ fn fly(seconds: F64) {
   @spare_seconds += seconds
   while @spare_seconds >= tick and @flight.outcome() is none {
     @spare_seconds -= tick
-    for happening in @flight.step() { @scene.show_happening(happening) }
+    for happening in @flight.step() { show_happening(happening) }
   }
 
   @scene.show_flight(seconds, screen(), @flight, @spare_seconds)
@@ -111,7 +130,7 @@ action fall_asleep() {
   }
 
   @phase = :dusk
-  if not day.has_arrived { @scene.carry_back(@flight.layout, screen()) }
+  if day.has_arrived { sound.play(:chirp) } else { @scene.carry_back(@flight.layout, screen()) }
   await sleep(dusk_length)
   @phase = :night
 }
