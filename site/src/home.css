@@ -11,3 +11,5 @@
 }
 
 .nights .eagle { text-align: right }
+
+@media (max-height: 460px) { .nights { max-height: 5.5rem; overflow-y: auto } }

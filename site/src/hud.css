@@ -18,7 +18,7 @@
 }
 
 .readout strong { font: 700 1.1rem var(--font-heading) }
-.readout progress { flex: 1; min-width: 2rem; height: 8px; background: rgb(255 255 255 / 0.2) }
+.readout progress { flex: 1; min-width: 2rem; background: rgb(255 255 255 / 0.2) }
 .readout p { display: flex; gap: 0.3rem; align-items: center; font-size: 1rem }
 .late { color: #ff9d8f; font-weight: 700 }
 

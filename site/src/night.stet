@@ -39,7 +39,7 @@ view Growth(work: Halves, before: Build, after: Build) {
   growth = divide(work)
 
   <div class="growth">
-    <p>"Each night, {nightly_growth} points of growth go where the work was done."</p>
+    <p>"{nightly_growth} points of growth, shared by the work done:"</p>
     <SplitBar halves={growth}/>
     <p class="eagle">
       <strong>"Eagle +{growth.eagle}"</strong>

@@ -10,9 +10,9 @@ import ./pen { Pen, at, disc, glow, oval, placed, polygon, trace_path, use_gradi
 
 // A further wall is paler, and slides by more slowly.
 table Wall | drift: F64 | height: F64 | breadth: F64 | haze: F64 | shore: F64 {
-  far      | 0.05       | 400.0       | 260.0        | 0.74      | 46.0
-  middle   | 0.14       | 310.0       | 230.0        | 0.5       | 36.0
-  near     | 0.3        | 205.0       | 250.0        | 0.2       | 22.0
+  far      | 0.05       | 330.0       | 170.0        | 0.7       | 46.0
+  middle   | 0.14       | 265.0       | 190.0        | 0.42      | 36.0
+  near     | 0.3        | 175.0       | 220.0        | 0.12      | 22.0
 }
 
 // `seed` gives each stretch a skyline of its own.
@@ -32,11 +32,14 @@ pub fn draw_backdrop(pen: Pen, screen: Screen, camera: Camera, hour: F64, clock:
   })
 }
 
-// An even mix of blue and orange is gray, so the middle of the sky is given some violet.
+// The color of distance. An even mix of blue and orange is gray, so this is given some violet.
+fn haze(light: Light) -> Color {
+  light.zenith.mix(light.horizon, 0.5) + Color { r: 8.0, g: -2.0, b: 22.0 }
+}
+
 fn draw_sky(pen: Pen, screen: Screen, horizon: F64, light: Light) {
-  middle = light.zenith.mix(light.horizon, 0.5) + Color { r: 8.0, g: -2.0, b: 22.0 }
   sky = pen.create_linear_gradient(0, 0, 0, horizon)
-  for i, color in [light.zenith, middle, light.horizon] {
+  for i, color in [light.zenith, haze(light), light.horizon] {
     sky.add_color_stop(F64(i) / 2.0, color.css())
   }
 
@@ -44,9 +47,9 @@ fn draw_sky(pen: Pen, screen: Screen, horizon: F64, light: Light) {
   pen.fill_rect(0, 0, screen.width, screen.height)
 }
 
-// The sun is the day's clock. It crosses the screen, and is behind the cliffs when time is up.
+// The sun is the day's clock. It crosses the screen, and is down among the buttes when time is up.
 fn draw_sun(pen: Pen, width: F64, hour: F64) {
-  middle = at(width * (0.12 + 0.76 * hour), 270.0 + 290.0 * ((0.16 + 0.84 * hour) * pi).sin())
+  middle = at(width * (0.12 + 0.76 * hour), 200.0 + 350.0 * ((0.16 + 0.84 * hour) * pi).sin())
   color = rgb(0xfffbe6).mix(rgb(0xffc978), smooth((hour - 0.6) / 0.4))
   shine = 1.0 - darkness(hour)
   glow(pen, middle, 260.0, color.css(opacity: 0.6 * shine), color.css(opacity: 0.0))
@@ -87,7 +90,7 @@ fn draw_clouds(pen: Pen, width: F64, shift: F64, light: Light, hour: F64) {
 }
 
 fn draw_wall(pen: Pen, wall: Wall, width: F64, travel: F64, light: Light, seed: Int) {
-  color = light.cliff.mix(light.horizon.mix(light.zenith, 0.25), wall.haze)
+  color = light.cliff.mix(haze(light), wall.haze)
   outline = skyline(wall, width, travel * wall.drift, seed * 7 + Int(wall))
   pen.save()
   polygon(pen, outline, color.mix(light.shade, 0.16 * (1.0 - wall.haze) + 0.05).css())
@@ -119,8 +122,8 @@ fn skyline(wall: Wall, width: F64, shift: F64, salt: Int) -> List<Vector> {
   for n in cell(shift / step) - 1..=cell((shift + width) / step) + 4 {
     x = F64(n) * step
     hill = 0.78 * wander(x / wall.breadth, salt) + 0.22 * wander(x / 70.0, salt + 50)
-    steps = 0.34 * smooth((hill - 0.42) / 0.07) + 0.24 * smooth((hill - 0.62) / 0.05)
-    rubble = 0.42 * smooth(hill / 0.5)
+    steps = 0.34 * smooth((hill - 0.5) / 0.07) + 0.24 * smooth((hill - 0.68) / 0.05)
+    rubble = 0.42 * smooth(hill / 0.62)
     points.push(at(x - shift, wall.shore + wall.height * (steps + rubble) + 3.0 * scatter(n, salt)))
   }
 

@@ -10,6 +10,7 @@ import ./camera { Bounds, Camera, Screen }
 import ./griffin { Griffin, draw_griffin }
 import ./light { Light, midnight }
 import ./markers { draw_feather, draw_foothold, draw_puff }
+import ./mother { draw_mother }
 import ./nest { draw_nest, draw_snores }
 import ./pen { Pen, at, placed }
 import ./pose { Pose, standing }
@@ -17,8 +18,6 @@ import ./specks { Specks }
 import ./terrain { draw_ledge, draw_rock }
 import ./trail { Trail }
 import ./water { draw_river, draw_thermal, draw_waterfall }
-
-const mother_size = 2.3
 
 // `nest` is where the chick woke, and `bed` is where it will sleep, which is under its mother's
 // chin. `veil` is the darkness that hides a cut from one place to another.
@@ -124,7 +123,10 @@ pub fn Scene.show_flight(edit self, seconds: F64, screen: Screen, flight: Flight
   @body = Body { ..body, position: body.position + body.velocity * ahead }
   @trail.extend(@body.position, flight.is_spread())
   @pose += (Pose.of(flight) - @pose) * easing(26.0, seconds)
-  wanted = Camera.following(@body.position + at(0.25 * body.velocity.x, 0.0), screen)
+
+  // The camera lags, so it aims at where the chick is about to be.
+  lead = at(0.25 * body.velocity.x, 0.3 * max(body.velocity.y, 0.0))
+  wanted = Camera.following(@body.position + lead, screen)
   @camera += (wanted - @camera) * easing(3.5, seconds)
 }
 
@@ -166,7 +168,10 @@ fn Scene.draw_canyon(self, pen: Pen, bounds: Bounds, flight: Flight) {
   for ledge in layout.perches() { draw_ledge(pen, ledge, bounds, light) }
   draw_nest(pen, @nest - at(0.0, radius))
   if @nest != @bed { draw_nest(pen, @bed - at(0.0, radius)) }
-  if bounds.is_near(@bed.x, 450.0) { @draw_mother(pen) }
+  if bounds.is_near(@bed.x, 450.0) {
+    draw_mother(pen, @bed, @body.position, not @is_asleep(), @clock)
+  }
+
   if @is_flying { @draw_markers(pen, bounds, flight) }
   @draw_chick(pen)
   if @is_asleep() { draw_snores(pen, @bed + at(25.0, 40.0), @clock) }
@@ -204,24 +209,4 @@ fn Scene.draw_chick(self, pen: Pen) {
   }
 
   placed(pen, @body.position, @body.pitch, at(1.0, 1.0), () => draw_griffin(pen, chick))
-}
-
-// She waves her wings until the chick is close, and then bends her head to it.
-fn Scene.draw_mother(self, pen: Pen) {
-  calling = min(@bed.distance_to(@body.position) / 200.0, 1.0)
-  mother = Griffin {
-    pose: Pose {
-      ..standing,
-      spread: calling * (0.8 + 0.2 * (@clock * 4.0).sin()),
-      gape: 0.6 * calling,
-    },
-    build: Build { eagle: 1.35, lion: 1.15 },
-    head: 0.85,
-    nod: 0.55 * calling - 0.45,
-    is_awake: not @is_asleep(),
-    clock: @clock * 0.7 + 1.0,
-  }
-
-  place = @bed + at(140.0, (mother_size - 1.0) * radius)
-  placed(pen, place, 0.0, at(-mother_size, mother_size), () => draw_griffin(pen, mother))
 }

@@ -110,7 +110,7 @@ fn stair() -> Layout {
       + trail((5300, 730), (6450, 420), 4)
       + trail((7230, 460), (7830, 700), 2),
     hints: [
-      hint(-500, "Kicking at a wall scrambles up it. Standing still gets your puff back."),
+      hint(-500, "Kicking at a wall scrambles up it. Landing gets your puff back."),
       hint(2300, ""),
     ],
   }
