@@ -141,4 +141,12 @@ h1, p, dl, dd { margin: 0 }
   .sheet h1 { font-size: 1.8rem }
 }
 
+@media (max-height: 460px) and (orientation: landscape) {
+  .sheet { right: 3.8rem; gap: 0.5rem; padding: 1rem }
+  .sheet h1 span { font-size: 1.1em }
+  .blurb { font-size: 1rem }
+  .controls dd { font-size: 0.9rem }
+  .prompt { padding: 0.5rem }
+}
+
 @media (prefers-reduced-motion: reduce) { * { animation: none !important } }

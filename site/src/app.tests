@@ -1,5 +1,5 @@
 import test_tabs { BrowserTab, css, open_blank_tab, open_tab, wait }
-import ./helpers { canvas, strokes, work }
+import ./helpers { canvas, day, open_after, strokes, work }
 
 with test_tabs
 
@@ -120,4 +120,23 @@ test "muting is remembered, and Space still flies after the button has been clic
   expect tab.attribute("Sound", "aria-pressed") == "false"
   tab.press("m")
   expect tab.attribute("Sound", "aria-pressed") == "true"
+}
+
+test "the title and the flight's readouts fit a phone, upright or on its side" {
+  (width, height) = each((360, 640), (640, 360))
+  tab = open_tab("/")
+  tab.set_frame_rate(10)
+  tab.resize(width, height)
+  wait(1s)
+  prompt = tab.bounding_box(css(".prompt"))
+  expect prompt.x + prompt.width < F64(width) and prompt.y + prompt.height < F64(height)
+  tab.press("space")
+  (daylight, pause) = (tab.bounding_box(css("#daylight")), tab.bounding_box("Pause"))
+  expect daylight.x + daylight.width < pause.x
+}
+
+test "random clicks, keys and reloads never break the page" {
+  set_time_limit(120s)
+  tab = open_after([day(1, 3)])
+  tab.run_random_steps(40)
 }

@@ -84,3 +84,14 @@ test "a save that can't be read hatches a new chick" {
   tab.reload()
   expect tab.texts(css("h1")) == ["Half Eagle, Half Lion"]
 }
+
+test "the chick still grows when the browser has no room to save" {
+  set_time_limit(120s)
+  tab = open_after([])
+  tab.set_storage_full(true)
+  tab.key_down("space")
+  wait(78s)
+  tab.click("Wake up")
+  expect heading(tab) == ["Day 2 · Stretch 1 of 7", "The First Hop"]
+  expect tab.texts(css(".facts li"))[..2] == ["Wings 112%", "Legs 100%"]
+}
