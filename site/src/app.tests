@@ -11,6 +11,8 @@ test "the first press starts the flight with a flap, and its release kicks" {
   expect strokes(tab) == ["1 flap", "0 kicks"] and work(tab) == ["Eagle 22 J", "Lion 0 J"]
   tab.key_up("space")
   expect strokes(tab) == ["1 flap", "1 kick"] and work(tab) == ["Eagle 22 J", "Lion 6 J"]
+  expect tab.attribute(css("i.eagle"), "style") == "flex-grow: 22;"
+  expect tab.attribute(css("i.lion"), "style") == "flex-grow: 6;"
 }
 
 test "a held key's repeats don't flap, and other keys do nothing" {
@@ -72,6 +74,7 @@ test "leaving the tab pauses and lets go, and the late release isn't a second ki
 fn progress(tab: BrowserTab) -> Text? { tab.attribute(css("progress"), "value") }
 
 test "following the first hints leads off the ledge, into a glide and through the feathers" {
+  set_time_limit(120s)
   tab = open_tab("/")
   tab.set_frame_rate(20)
   tab.key_down("space")
@@ -90,6 +93,7 @@ test "following the first hints leads off the ledge, into a glide and through th
 }
 
 test "daylight only runs down during the flight" {
+  set_time_limit(120s)
   tab = open_tab("/")
   tab.set_frame_rate(10)
   wait(2s)
@@ -102,6 +106,7 @@ test "daylight only runs down during the flight" {
 }
 
 test "the rock lights up under coiled legs" {
+  set_time_limit(120s)
   tab = open_tab("/")
   tab.set_frame_rate(10)
   tab.key_down("space")

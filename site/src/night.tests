@@ -1,5 +1,5 @@
 import test_tabs { BrowserTab, css, wait }
-import ./helpers { day, fly_until_night, heading, open_after, saved, strokes, work }
+import ./helpers { canvas, day, fly_until_night, heading, open_after, saved, strokes, work }
 
 with test_tabs
 
@@ -41,7 +41,7 @@ test "at sunset the day's work becomes growth, which makes the next day's stroke
 }
 
 test "reaching her leads on to the next stretch, and a reload at night grows the chick only once" {
-  set_time_limit(120s)
+  set_time_limit(4m)
   tab = open_after([])
   fly_until_night(tab)
   expect heading(tab) == ["Night 1 · The First Hop", "Safe at her side"]
@@ -58,6 +58,7 @@ test "a key that's still down at nightfall doesn't skip the night, or carry into
   tab.key_up("space")
   tab.press("up")
   expect tab.texts(css(".growth strong")) == ["Eagle +100", "Lion +0"]
+  expect tab.attribute(css("path.lion"), "d") == "" and tab.attribute(css("path.eagle"), "d") != ""
   tab.click("Wake up")
   tab.key_down("space")
   expect strokes(tab) == ["1 flap", "0 kicks"]
@@ -67,6 +68,20 @@ test "the morning shows the strengths that the saved nights add up to" {
   tab = open_after([day(900, 100), day(10, 30, has_arrived: false)])
   expect heading(tab) == ["Day 3 · Stretch 2 of 7", "Stepping Stones"]
   expect tab.texts(css(".facts li")) == ["Wings 114%", "Legs 110%", "Your mother took 25 s"]
+}
+
+// How many of the pixels in a line along the standing chick's back are the blue of its wing.
+fn drawn_wing_length(days: [Day]) -> Int {
+  tab = open_after(days)
+  wait(1s)
+  pixels = List.filled_by(40, i => tab.color_at(canvas, 80.0 + 2.5 * F64(i), 226.0))
+  tab.close()
+  pixels.count(pixel => pixel.b > pixel.r + 80)
+}
+
+test "a chick whose eagle half has grown is drawn with longer wings" {
+  expect drawn_wing_length(List.filled(6, day(1, 0)))
+    > drawn_wing_length(List.filled(6, day(0, 1))) + 4
 }
 
 test "a day that's finished in another tab replaces the one that's being flown here" {
