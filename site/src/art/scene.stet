@@ -166,9 +166,9 @@ fn Scene.draw_canyon(self, pen: Pen, bounds: Bounds, flight: Flight) {
   for x in layout.thermals.filter(x => bounds.is_near(x, 150.0)) { draw_thermal(pen, x, @clock) }
   for rock in flight.rocks { draw_rock(pen, rock, bounds, light) }
   for ledge in layout.perches() { draw_ledge(pen, ledge, bounds, light) }
-  draw_nest(pen, @nest - at(0.0, radius))
-  if @nest != @bed { draw_nest(pen, @bed - at(0.0, radius)) }
+  if @nest != @bed and bounds.is_near(@nest.x, 70.0) { draw_nest(pen, @nest - at(0.0, radius)) }
   if bounds.is_near(@bed.x, 450.0) {
+    draw_nest(pen, @bed - at(0.0, radius))
     draw_mother(pen, @bed, @body.position, not @is_asleep(), @clock)
   }
 
