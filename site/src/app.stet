@@ -6,8 +6,14 @@ import ./game
 import ./home { Home }
 import ./hud { Hud }
 import ./night { Night }
+import ./rules/chick { Chick }
+import ./rules/flight { Flight }
 import ./sound
 import ./stage { Stage }
+
+// No handler or task can move the wings or the legs except by a press or a release.
+claim never uses Chick.flap except [Flight.press]
+claim never uses Chick.kick except [Flight.release]
 
 fn is_flight_key(event: KeyEvent) -> Bool { event.code is "Space" | "ArrowUp" }
 

@@ -60,6 +60,17 @@ pub fn Chick.kick(edit self, rocks: [Rock]) -> Contact? {
   foothold
 }
 
+// What exactly one stroke leaves behind, for claims and tests to compare with.
+pub fn flapped(take chick: Chick) -> Chick {
+  chick.flap()
+  chick
+}
+
+pub fn kicked(take chick: Chick, rocks: [Rock]) -> Chick {
+  _ = chick.kick(rocks)
+  chick
+}
+
 // The legs soak up any speed toward the rock, and then push off it. They scramble up a wall that's
 // in the way, and leap onward from anything else.
 fn Chick.spring(edit self, normal: Vector, power: F64) {

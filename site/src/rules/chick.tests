@@ -7,16 +7,6 @@ fn chick_at(x: F64, y: F64, build: Build = Build {}) -> Chick {
   Chick { body: Body { position: Vector { x, y } }, build, coil: 1.0 }
 }
 
-fn flapped(take chick: Chick) -> Chick {
-  chick.flap()
-  chick
-}
-
-fn kicked(take chick: Chick, rocks: [Rock]) -> Chick {
-  _ = chick.kick(rocks)
-  chick
-}
-
 test "every flap lifts the chest, however tired or tilted the chick is" (
   puff: u8,
   wind_up: u8,

@@ -1,7 +1,7 @@
 // One day's flight. Every press and release goes through here, and is written in the flight's log.
 import ./body { Body, work_between }
 import ./canyon { Layout }
-import ./chick { Chick }
+import ./chick { Chick, flapped, kicked }
 import ./growth { Build, Halves }
 import ./rock { Rock }
 import ./vector { Vector }
@@ -50,9 +50,14 @@ pub fn Flight.new(layout: Layout, build: Build) -> Flight {
 
 // Flaps once. A button that's already down isn't being pressed, so a key's repeats do nothing.
 pub fn Flight.press(edit self, button: Button) -> Stroke? {
-  claim @held.has(button)
+  claim every other: Button {
+    @held.has(other) == (other == button or old @held.has(other))
+  }
+
   claim (result is none) == old @held.has(button)
   claim if result is none { identical(self, old self) }
+  claim if result is not none { identical(@chick, flapped(old @chick)) }
+  claim changes_only_by_stroke(old self, self)
   claim if result is some(stroke) {
     stroke.is_flap()
       and stroke.work == work_between(old @chick.body, @chick.body)
@@ -74,9 +79,14 @@ pub fn Flight.release(edit self, button: Button) -> Stroke? {
     rock.contact(old @chick.body.rump(), old @chick.reach()) is not none
   }
 
-  claim not @held.has(button)
+  claim every other: Button {
+    @held.has(other) == (other != button and old @held.has(other))
+  }
+
   claim (result is none) == not old @held.has(button)
   claim if result is none { identical(self, old self) }
+  claim if result is not none { identical(@chick, kicked(old @chick, old @rocks)) }
+  claim changes_only_by_stroke(old self, self)
   claim if result is some(stroke) {
     stroke.is_kick()
       and (stroke.move is :spring(_)) == paws_touch
@@ -93,6 +103,14 @@ pub fn Flight.release(edit self, button: Button) -> Stroke? {
   @held.swap_remove(button)
   @strokes.push(stroke)
   stroke
+}
+
+// A stroke takes no time, and changes only the chick's motion: not where it is, or how strong.
+spec fn changes_only_by_stroke(before: Flight, after: Flight) -> Bool {
+  after.ticks == before.ticks
+    and identical(after.rocks, before.rocks)
+    and identical(after.chick.build, before.chick.build)
+    and identical(after.chick.body.position, before.chick.body.position)
 }
 
 fn record(move: Move, before: Body, after: Body, ticks: Size) -> Stroke {
@@ -129,8 +147,10 @@ pub fn Flight.outcome(self) -> Outcome? {
 
 // Moves on by one tick, and returns what happened in it.
 pub fn Flight.step(edit self) -> List<Happening> {
-  // Time alone never flaps, kicks or lets go of a button.
+  // Time alone never flaps, kicks or lets go of a button, and nothing grows by day.
+  claim Chick.flap never called and Chick.kick never called
   claim identical(@strokes, old @strokes) and identical(@held, old @held)
+  claim identical(@chick.build, old @chick.build)
 
   @ticks += 1
   position = @chick.body.position

@@ -40,6 +40,24 @@ test "two buttons that overlap each get a flap and a kick" {
   expect flight.strokes.map(stroke => stroke.is_flap()) == [true, true, false, false]
 }
 
+test "a second button beats the wings once and kicks the legs once, like any other" {
+  var flight = hatchling()
+  flight.chick.body.position.y = 800.0
+  _ = flight.press(space)
+  expect flight.chick.body.velocity.length().is_near(320.0, 1e-9) and flight.chick.body.spin == 5.0
+
+  // The wings haven't risen again, so this beat has 15% of their power.
+  _ = flight.press(finger)
+  expect flight.chick.body.velocity.length().is_near(368.0, 1e-9)
+  expect flight.chick.body.spin.is_near(5.75, 1e-9)
+
+  // Legs that haven't coiled have a fifth of theirs.
+  _ = flight.release(space)
+  expect flight.chick.body.spin.is_near(4.85, 1e-9)
+  _ = flight.release(finger)
+  expect flight.chick.body.spin.is_near(3.95, 1e-9)
+}
+
 test "work goes to the half that did it" {
   var flight = hatchling()
   _ = flight.press(space)
