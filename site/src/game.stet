@@ -27,6 +27,9 @@ var spare_seconds = 0.0
 
 pub live can_fly = @phase is :morning | :flying | :paused
 
+// A button can't be left down while nobody is flying, or its kick would be lost.
+tested claim if @phase is :morning | :paused { @flight.held.is_empty() }
+
 pub fn screen() -> Screen {
   (width, height) = Window.size()
   Screen { width: F64(max(width, 1)), height: F64(max(height, 1)) }
@@ -54,12 +57,16 @@ pub fn hatch() {
 
 // The press that starts or resumes a flight is a flap like any other.
 pub fn press(button: Button) {
+  claim Flight.press.calls.size == if old @can_fly { 1 } else { 0 }
+
   if not @can_fly { return }
   @phase = :flying
   show_stroke(@flight.press(button))
 }
 
 pub fn release(button: Button) {
+  claim Flight.release.calls.size == if old @can_fly { 1 } else { 0 }
+
   if @can_fly { show_stroke(@flight.release(button)) }
 }
 
@@ -93,6 +100,9 @@ pub fn pause() {
 }
 
 task pause_when_away {
+  // A phone can hide the page without taking its focus, which no page test can do.
+  claim before Window.wait_for(names) { names.has("blur") and names.has("visibilitychange") }
+
   loop {
     await Window.wait_for(["blur", "visibilitychange"])
     pause()

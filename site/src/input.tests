@@ -1,0 +1,111 @@
+// Keys, the mouse and fingers, on their way to becoming presses and releases.
+import random
+import test_tabs { BrowserTab, css, open_blank_tab, wait }
+import ./helpers { canvas, strokes }
+
+with test_tabs
+
+// The page is muted, since a test would wait on the sound that a finger can't start until it lifts.
+fn open_with_touch() -> BrowserTab {
+  tab = open_blank_tab()
+  tab.store(:local, "muted", "true")
+  tab.add_touch_screen()
+  tab.resize(640, 400)
+  tab.set_frame_rate(10)
+  tab.visit("/")
+  tab
+}
+
+test "two fingers that overlap each get a flap and a kick" {
+  tab = open_with_touch()
+  tab.finger_down(canvas, 100.0, 200.0, finger: 1)
+  tab.finger_down(canvas, 200.0, 200.0, finger: 2)
+  expect strokes(tab) == ["2 flaps", "0 kicks"]
+  tab.finger_up(finger: 1)
+  expect strokes(tab) == ["2 flaps", "1 kick"]
+  tab.finger_up(finger: 2)
+  expect strokes(tab) == ["2 flaps", "2 kicks"]
+}
+
+test "losing the focus pauses and lets go, though the tab is still showing" {
+  tab = open_with_touch()
+  tab.key_down("space")
+  tab.focus("Sound")
+  wait(200ms)
+  expect not tab.is_visible("Paused") and strokes(tab) == ["1 flap", "0 kicks"]
+
+  // Sound is the last control, so Tab takes the focus out of the window.
+  tab.press("tab")
+  wait(200ms)
+  expect tab.is_visible("Paused") and strokes(tab) == ["1 flap", "1 kick"]
+}
+
+test "a browser's shortcut doesn't flap, but a key that's let go under Control still kicks" {
+  tab = open_with_touch()
+  tab.key_down("space")
+  tab.press("{each("ctrl", "alt", "meta")}+up")
+  expect strokes(tab) == ["1 flap", "0 kicks"]
+  tab.key_down("ctrl")
+  tab.key_up("space")
+  expect strokes(tab) == ["1 flap", "1 kick"]
+}
+
+type Control = space | up | mouse | thumb | finger
+
+fn push(tab: BrowserTab, control: Control) {
+  match control {
+    :space | :up => tab.key_down(control.name)
+    :mouse => tab.pointer_down()
+    :thumb => tab.finger_down(canvas, 100.0, 200.0, finger: 1)
+    :finger => tab.finger_down(canvas, 150.0, 200.0, finger: 2)
+  }
+}
+
+fn lift(tab: BrowserTab, control: Control) {
+  match control {
+    :space | :up => tab.key_up(control.name)
+    :mouse => tab.pointer_up()
+    :thumb => tab.finger_up(finger: 1)
+    :finger => tab.finger_up(finger: 2)
+  }
+}
+
+test "any mix of keys, mouse, fingers and pauses has one flap to a press and one kick to a flap" {
+  set_time_limit(120s)
+  var rng = random.new(each(1, 2, 3))
+  tab = open_with_touch()
+  tab.point_at(canvas, 50.0, 200.0)
+  tab.press("space")
+
+  // `down` is what the player's hands are on, and `owed` is those whose kicks are still to come.
+  var down = Set<Control>(), owed = Set<Control>(), flaps = 1
+  for _ in 0..60 {
+    control = Control.all[rng.below(Control.all.size)]
+    match rng.below(12) {
+      0 => {
+        tab.press("p")
+        owed = Set()
+      }
+      1 => {
+        tab.hide()
+        tab.show()
+        owed = Set()
+      }
+      2 | 3 => if control is :space | :up and down.has(control) { tab.key_repeat(control.name) }
+      _ if down.has(control) => {
+        lift(tab, control)
+        down.swap_remove(control)
+        owed.swap_remove(control)
+      }
+      else => {
+        push(tab, control)
+        down.add(control)
+        owed.add(control)
+        flaps += 1
+      }
+    }
+
+    kicks = flaps - owed.size
+    expect strokes(tab) == [flaps.with_noun("flap", "flaps"), kicks.with_noun("kick", "kicks")]
+  }
+}
