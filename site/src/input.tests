@@ -20,11 +20,23 @@ test "two fingers that overlap each get a flap and a kick" {
   tab = open_with_touch()
   tab.finger_down(canvas, 100.0, 200.0, finger: 1)
   tab.finger_down(canvas, 200.0, 200.0, finger: 2)
+  tab.finger_move(canvas, 130.0, 220.0, finger: 1)
   expect strokes(tab) == ["2 flaps", "0 kicks"]
   tab.finger_up(finger: 1)
   expect strokes(tab) == ["2 flaps", "1 kick"]
   tab.finger_up(finger: 2)
   expect strokes(tab) == ["2 flaps", "2 kicks"]
+}
+
+test "a drag that goes on through a pause isn't a new press" {
+  tab = open_with_touch()
+  tab.point_at(canvas, 50.0, 200.0)
+  tab.pointer_down()
+  tab.finger_down(canvas, 100.0, 200.0)
+  tab.press("p")
+  tab.point_at(canvas, 60.0, 220.0)
+  tab.finger_move(canvas, 130.0, 220.0)
+  expect tab.is_visible("Paused") and strokes(tab) == ["2 flaps", "2 kicks"]
 }
 
 test "losing the focus pauses and lets go, though the tab is still showing" {

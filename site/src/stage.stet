@@ -13,11 +13,23 @@ pub view Stage() {
     on.mount={await animate(element)}
     on.pointerdown={if event.button == 0 { game.press(:pointer(event.id)) }}
     // With a handler for moves, the canvas hears a release even if the pointer has left it.
-    on.pointermove={}
+    on.pointermove={hear_overlapping_click(event)}
     on.pointerup={game.release(:pointer(event.id))}
     on.pointercancel={game.release(:pointer(event.id))}
     on.contextmenu={event.prevent_default()}
   ></canvas>
+}
+
+// While another mouse button is down, the browser reports the main one's press or release as a
+// move.
+fn hear_overlapping_click(event: PointerEvent) {
+  mouse = browser.event_of(event.handle)?.as<MouseEvent>() else return
+  if event.touch or mouse.button != 0 { return }
+  if (mouse.buttons & 1) == 1 {
+    game.press(:pointer(event.id))
+  } else {
+    game.release(:pointer(event.id))
+  }
 }
 
 fn animate(canvas: HTMLCanvasElement) {
