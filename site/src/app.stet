@@ -1,6 +1,8 @@
 // Half Eagle, Half Lion: a griffin chick learns to fly with one button.
 import icons { Icon }
 import widgets/dialog
+import ./art/markers { draw_foothold }
+import ./art/scene { Scene }
 import ./cards
 import ./game
 import ./home { Home }
@@ -14,6 +16,9 @@ import ./stage { Stage }
 // No handler or task can move the wings or the legs except by a press or a release.
 claim never uses Chick.flap except [Flight.press]
 claim never uses Chick.kick except [Flight.release]
+
+// Nothing lights up a rock but the one function that's proved to light the right one.
+claim never uses draw_foothold except [Scene.draw_markers]
 
 fn is_flight_key(event: KeyEvent) -> Bool { event.code is "Space" | "ArrowUp" }
 

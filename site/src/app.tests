@@ -115,6 +115,25 @@ test "the rock lights up under coiled legs" {
   expect (lit.r, lit.g, lit.b) == (255, 248, 214)
 }
 
+// Whether any pixel in a line down through the chick's rump has the color of a lit rock.
+fn is_rock_lit(tab: BrowserTab) -> Bool {
+  pixels = List.filled_by(40, i => tab.color_at(canvas, 134.0, 125.0 + F64(i)))
+  pixels.any(pixel => (pixel.r, pixel.g, pixel.b) == (255, 248, 214))
+}
+
+test "a rock that's just out of reach stays dark, and lights up once letting go would spring" {
+  set_time_limit(120s)
+  (time, is_lit, kick) = each((1.2s, false, "Lion 1 J"), (1.6s, true, "Lion 43 J"))
+
+  // These wings lift the chick out of reach with one flap, and it glides back down to the ledge.
+  tab = open_after(List.filled(6, day(1, 0)))
+  tab.key_down("space")
+  wait(time)
+  expect is_rock_lit(tab) == is_lit
+  tab.key_up("space")
+  expect work(tab)[1] == kick
+}
+
 test "muting is remembered, and Space still flies after the button has been clicked" {
   tab = open_tab("/")
   expect tab.attribute("Sound", "aria-pressed") == "true"

@@ -184,14 +184,18 @@ fn Scene.draw_canyon(self, pen: Pen, bounds: Bounds, flight: Flight) {
 }
 
 fn Scene.draw_markers(self, pen: Pen, bounds: Bounds, flight: Flight) {
+  // A rock is lit just when a release would spring, and at the spot that it would spring from.
+  claim draw_foothold.calls.size == if flight.foothold() is none { 0 } else { 1 }
+  claim before draw_foothold(_, point, _) {
+    flight.foothold() is some(contact) and identical(point, contact.point)
+  }
+
   @trail.draw(pen)
   for place in flight.feathers_left.filter(place => bounds.is_near(place.x, 50.0)) {
     draw_feather(pen, place, @clock)
   }
 
-  if flight.is_spread() and flight.chick.foothold(flight.rocks) is some(contact) {
-    draw_foothold(pen, contact.point, contact.normal)
-  }
+  if flight.foothold() is some(contact) { draw_foothold(pen, contact.point, contact.normal) }
 
   draw_puff(pen, @body.position, flight.chick)
 }

@@ -3,7 +3,7 @@ import ./body { Body, work_between }
 import ./canyon { Layout }
 import ./chick { Chick, flapped, kicked }
 import ./growth { Build, Halves }
-import ./rock { Rock }
+import ./rock { Contact, Rock }
 import ./vector { Vector }
 
 pub const ticks_per_second = 120
@@ -94,6 +94,11 @@ pub fn Flight.release(edit self, button: Button) -> Stroke? {
       and identical(@strokes, old @strokes + [stroke])
   }
 
+  // It springs from the very spot that was lit, and never when nothing was.
+  claim if result is some(stroke) {
+    identical(stroke.move, if old @foothold() is some(lit) { :spring(lit.point) } else { :swing })
+  }
+
   claim paws_touch or identical(@chick.body.velocity, old @chick.body.velocity)
 
   if not @held.has(button) { return none }
@@ -103,6 +108,13 @@ pub fn Flight.release(edit self, button: Button) -> Stroke? {
   @held.swap_remove(button)
   @strokes.push(stroke)
   stroke
+}
+
+// Where a release would spring from now, which is the spot to light up.
+pub fn Flight.foothold(self) -> Contact? {
+  claim if @held.is_empty() { result is none }
+
+  if @is_spread() { @chick.foothold(@rocks) } else { none }
 }
 
 // A stroke takes no time, and changes only the chick's motion: not where it is, or how strong.

@@ -58,6 +58,16 @@ test "a second button beats the wings once and kicks the legs once, like any oth
   expect flight.chick.body.spin.is_near(3.95, 1e-9)
 }
 
+test "a rock is lit only while a button is down and the paws can reach it" {
+  var flight = hatchling()
+  expect flight.foothold() is none
+  _ = flight.press(space)
+  flight.chick.body.position.y = 370.0
+  expect flight.foothold()?.point == Vector { x: -17.0, y: 300.0 }
+  flight.chick.body.position.y = 371.0
+  expect flight.foothold() is none
+}
+
 test "work goes to the half that did it" {
   var flight = hatchling()
   _ = flight.press(space)
