@@ -25,8 +25,23 @@ pub fn work_between(before: Body, after: Body) -> Size {
   (kilograms * (shove * shove + swing * swing) / 2.0).round().to_int_clamped(0, Size.largest())
 }
 
+// The height that the body would have if all of its speed were turned into height.
+spec fn Body.energy_height(self) -> F64 { @position.y + @velocity.dot(@velocity) / (2.0 * gravity) }
+
+// Limits, far beyond any flight, within which rounding can be followed.
+spec fn is_ordinary(body: Body, seconds: F64) -> Bool {
+  0.0 <= seconds <= 0.01
+    and body.pitch.abs() <= 2.0
+    and body.position.y.abs() <= 1e4
+    and body.velocity.x.abs() <= 1e4
+    and body.velocity.y.abs() <= 1e4
+}
+
 // With the wings folded, the air only slows the body down.
 pub fn Body.fall(edit self, seconds: F64) {
+  claim if is_ordinary(old self, seconds) { @velocity.x <= max(old @velocity.x, 0.0) }
+  claim if is_ordinary(old self, seconds) { @energy_height() <= old @energy_height() + 1e-6 }
+
   @settle(seconds, pitch: -0.1, stiffness: 9.0)
   @drift(seconds, drag: 0.35)
 }
@@ -34,6 +49,12 @@ pub fn Body.fall(edit self, seconds: F64) {
 // Spread wings push back on the air that meets them from below. So a dive turns height into speed,
 // and a raised chest turns speed into height. `span` is 1 for a hatchling.
 pub fn Body.glide(edit self, seconds: F64, span: F64, updraft: F64) {
+  // In still air, any speed that's gained is paid for in height. The prover can't follow the sine
+  // and cosine of the pitch.
+  tested claim if is_ordinary(old self, seconds) and 1.0 <= span <= 2.2 and updraft == 0.0 {
+    @energy_height() <= old @energy_height() + 1e-6
+  }
+
   airflow = @velocity - up * updraft
   lift = heading(@pitch).perpendicular()
   pressure = max(-airflow.dot(lift), 0.0)

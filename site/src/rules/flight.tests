@@ -127,3 +127,58 @@ test "no playing puts the chick inside a rock, or speeds it up by a kick at the 
     expect flight.rocks.all(rock => rock.contact(flight.chick.body.position, 0.0) is none)
   }
 }
+
+// A chick that's far above any rock, in still air.
+fn aloft(build: Build) -> Flight {
+  var flight = Flight(layout, build)
+  flight.chick.body.position = Vector { x: 2000.0, y: 880.0 }
+  flight
+}
+
+// How high the chick would be if it turned all of its speed into height, under a gravity of 900.
+fn best_height(flight: Flight) -> F64 {
+  body = flight.chick.body
+  body.position.y + (body.velocity.x.powi(2) + body.velocity.y.powi(2)) / 1800.0
+}
+
+test "a glide that's kicked by a second button dives, and pays for its speed in height" {
+  var plain = aloft(Build {})
+  _ = plain.press(space)
+  _ = plain.press(finger)
+  _ = plain.pass(480)
+  var kicked = copy plain
+  expect kicked.release(finger)?.move == :swing and kicked.is_spread()
+  at_kick = best_height(kicked)
+  _ = plain.pass(60)
+  _ = kicked.pass(60)
+  (steady, diving) = (plain.chick.body, kicked.chick.body)
+  expect diving.velocity.x > steady.velocity.x + 50.0
+  expect diving.position.y < steady.position.y - 40.0
+  expect best_height(kicked) < at_kick - 30.0
+}
+
+test "in still air, only a flap adds energy, whatever is kicked or held" (
+  wings: u8,
+  legs: u8,
+  inputs: List<Input>,
+) {
+  var flight =
+    aloft(Build { eagle: 1.0 + 1.2 * F64(wings) / 255.0, lion: 1.0 + 1.2 * F64(legs) / 255.0 })
+  for input in inputs {
+    match input {
+      :press(is_key) => _ = flight.press(if is_key { space } else { finger })
+      :release(is_key) => {
+        before = best_height(flight)
+        _ = flight.release(if is_key { space } else { finger })
+        expect best_height(flight) == before
+      }
+      :wait(ticks) => for _ in 0..ticks {
+        // The chick is put back each time, so that it never reaches the river or the rim.
+        flight.chick.body.position = Vector { x: 2000.0, y: 500.0 }
+        before = best_height(flight)
+        _ = flight.step()
+        expect best_height(flight) < before
+      }
+    }
+  }
+}
