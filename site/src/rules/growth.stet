@@ -32,9 +32,18 @@ pub fn divide(work: Halves) -> Halves {
 pub data Build { eagle: F64 = 1.0, lion: F64 = 1.0 }
 
 pub fn Build.after(growth: Halves) -> Build {
+  // Each half's strength comes from its own growth, and no number of nights takes it past 220%.
+  claim result.eagle == strength(growth.eagle) and result.lion == strength(growth.lion)
+  claim 1.0 <= result.eagle <= 2.2 + 1e-9 and 1.0 <= result.lion <= 2.2 + 1e-9
+
   Build { eagle: strength(growth.eagle), lion: strength(growth.lion) }
 }
 
 // Each point adds less than the last, so that no number of nights makes a chick too strong to
-// steer.
+// finish a stretch. The pilots in stretches.tests try that.
 fn strength(points: Size) -> F64 { 1.0 + 1.2 * F64(points) / (F64(points) + 900.0) }
+
+// A half that has grown more is never the weaker for it, beyond rounding.
+pub proof fn growth_never_weakens(fewer: Size, more: Size) {
+  claim if fewer <= more { strength(fewer) <= strength(more) + 1e-9 }
+}

@@ -28,8 +28,12 @@ fn wants_to_hold(flight: Flight, style: Style) -> Bool {
   if not flight.is_spread() {
     if chick.is_standing and chick.puff < 0.8 { return false }
 
-    // Spreading the wings takes a flap, so there has to be room for one overhead.
-    flap_height = 55.0 * chick.build.eagle.powi(2)
+    // Once it has stopped, a bump on the roof is better than sitting there until sunset.
+    if chick.is_standing and chick.body.velocity.length() < 5.0 { return true }
+
+    // Spreading the wings takes a flap, so there has to be room for one overhead. Each splash
+    // changes how much it waits for, so that it doesn't make the same mistake all day.
+    flap_height = 55.0 * chick.build.eagle.powi(2) / F64(1 + flight.dunkings % 4)
     headroom = ceiling - max(y, chick.body.position.y)
     return headroom > flap_height and waited > (if is_low { 0.15 } else { 0.0 })
   }

@@ -1,5 +1,5 @@
 import ./flight { Flight }
-import ./growth { Build }
+import ./growth { Build, Halves }
 import ./pilot { Style, play }
 import ./rock
 
@@ -15,6 +15,26 @@ fn played(layout: Layout, build: Build, style: Style) -> Flight {
 test "any chick can finish any stretch before sunset, by flying or by bounding" {
   flight = played(each(Stretch.all).layout(), each(builds), each(Style.all))
   expect flight.outcome() == :arrived
+}
+
+// Sunsets can raise a half without end. These points make it 100%, 110%, 137%, 160% and 175%, and
+// then 188%, 200%, 210% and its limit of 220%.
+const long_growth: List<Size> = [0, 82, 400, 900, 1500]
+const endless_growth: List<Size> = [2500, 4500, 9900, 1_000_000_000]
+
+test "every pilot finishes every stretch on wings of up to 175%, whatever the legs" {
+  set_time_limit(120s)
+  growth = Halves { eagle: each(long_growth), lion: each(long_growth + endless_growth) }
+  flight = played(each(Stretch.all).layout(), Build.after(growth), each(Style.all))
+  expect flight.outcome() == :arrived
+}
+
+// Such wings hit a low roof at every flap, and now and then that defeats one style of flying.
+test "no number of nights leaves a chick with a stretch that no pilot can finish" {
+  set_time_limit(120s)
+  growth = Halves { eagle: each(endless_growth), lion: each(long_growth + endless_growth) }
+  layout = each(Stretch.all).layout()
+  expect Style.all.any(style => played(layout, Build.after(growth), style).outcome() == :arrived)
 }
 
 test "a hatchling that climbs out of the river on any ledge can still finish" {
