@@ -21,7 +21,12 @@ pub data Chick {
 }
 
 // How far from the middle of the rump the paws can stretch.
-pub fn Chick.reach(self) -> F64 { 36.0 + 34.0 * @build.lion }
+pub fn Chick.reach(self) -> F64 {
+  // No chick that can be raised springs off a rock that's much over a meter away.
+  claim if 1.0 <= @build.lion <= 2.21 { 70.0 <= result <= 112.0 }
+
+  36.0 + 34.0 * @build.lion
+}
 
 pub fn Chick.foothold(self, rocks: [Rock]) -> Contact? {
   nearest_contact(rocks, @body.rump(), @reach())

@@ -61,10 +61,14 @@ fn side(corner: Vector, end: F64, spread: F64, bevel: F64) -> List<Vector> {
 pub fn Rock.contact(self, from: Vector, reach: F64) -> Contact? {
   claim if result is some(contact) { contact.distance <= reach }
 
+  // Nothing is touched from further away than that, unless it's from inside the rock.
+  claim if result is some(contact) { contact.point.distance_to(from) <= reach or @contains(from) }
+
   if from.x < @left - reach or from.x > @right + reach { return none }
   point = try @nearest_point(from)
   facing = if @contains(from) { -1.0 } else { 1.0 }
-  distance = facing * point.distance_to(from)
+  gap = point.distance_to(from)
+  distance = if facing < 0.0 { -gap } else { gap }
   if distance <= reach {
     Contact { point, normal: ((from - point) * facing).direction(), distance }
   } else {
@@ -75,6 +79,9 @@ pub fn Rock.contact(self, from: Vector, reach: F64) -> Contact? {
 // The nearest contact with any of these rocks.
 pub fn nearest_contact(rocks: [Rock], from: Vector, reach: F64) -> Contact? {
   claim (result is none) == every rock in rocks { rock.contact(from, reach) is none }
+  claim if result is not none {
+    any rock in rocks { identical(result, rock.contact(from, reach)) }
+  }
 
   var nearest: Contact? = none
   for rock in rocks {

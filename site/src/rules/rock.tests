@@ -49,3 +49,53 @@ test "a ragged rock is as far away as a walk round it finds" (left: u8, x: u8, y
     none => expect walked > 60.0
   }
 }
+
+// Adds up the angles through which the outline turns around a point. From inside that's a full
+// circle, and from outside it's nothing.
+fn slow_is_inside(rock: Rock, from: Vector) -> Bool {
+  var turned = 0.0
+  for i, corner in rock.outline {
+    (start, end) = (corner - from, rock.outline[(i + 1) % rock.outline.size] - from)
+    turned += start.perpendicular().dot(end).atan2(start.dot(end))
+  }
+
+  turned.abs() > 3.0
+}
+
+test "open air is never taken for rock, anywhere around a pillar or an overhang" (
+  left: u8,
+  is_overhang: Bool,
+  x: u8,
+  y: u8,
+) {
+  rock = if is_overhang {
+    overhang(F64(left), F64(left) + 200.0, 400.0)
+  } else {
+    pillar(F64(left), F64(left) + 200.0, 400.0)
+  }
+
+  from = at(F64(x) * 4.0 - 300.3, F64(y) * 4.0 + 0.3)
+  walked = slow_distance(rock, from)
+  distance = if slow_is_inside(rock, from) { -walked } else { walked }
+  match rock.contact(from, 112.0) {
+    some(contact) => {
+      expect contact.distance.is_near(distance, 0.51)
+      expect (contact.point + contact.normal * contact.distance).distance_to(from) < 1e-6
+    }
+    none => expect distance > 112.0
+  }
+}
+
+// A slip in counting crossings tends to show only when the line goes exactly through a corner.
+test "a point that's level with a corner is on the right side of the rock" {
+  rock = each(pillar(0.0, 200.0, 400.0), overhang(0.0, 200.0, 400.0))
+  for corner in rock.outline {
+    for gap in [-90.0, -5.0, 5.0, 90.0] {
+      from = at(corner.x + gap, corner.y)
+      contact = rock.contact(from, 100.0) else panic("a corner is within reach")
+
+      // A point on the flat face is neither inside nor out.
+      expect contact.distance.abs() < 1e-6 or (contact.distance < 0.0) == slow_is_inside(rock, from)
+    }
+  }
+}
