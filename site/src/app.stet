@@ -10,12 +10,17 @@ import ./hud { Hud }
 import ./night { Night }
 import ./rules/chick { Chick }
 import ./rules/flight { Flight }
+import ./rules/journey { Day, Journey }
 import ./sound
 import ./stage { Stage }
 
 // No handler or task can move the wings or the legs except by a press or a release.
 claim never uses Chick.flap except [Flight.press]
 claim never uses Chick.kick except [Flight.release]
+
+// A chick grows only by falling asleep, and then from the work of a day that was really flown.
+claim before Journey.sleep(_, _, day) { Day.of returned day }
+claim never uses Journey.sleep except [game.fall_asleep]
 
 // Nothing lights up a rock but the one function that's proved to light the right one.
 claim never uses draw_foothold except [Scene.draw_markers]

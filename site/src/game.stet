@@ -3,6 +3,7 @@ import storage
 import ./art/camera { Screen }
 import ./art/scene { Scene }
 import ./rules/flight { Button, Flight, Happening, Stroke, tick }
+import ./rules/growth { Build }
 import ./rules/journey { Day, Journey }
 import ./rules/stretches { Stretch }
 import ./sound
@@ -29,6 +30,11 @@ pub live can_fly = @phase is :morning | :flying | :paused
 
 // A button can't be left down while nobody is flying, or its kick would be lost.
 tested claim if @phase is :morning | :paused { @flight.held.is_empty() }
+
+// The chick that's flying is the one that the saved nights have grown, on the day that comes next.
+tested claim if @can_fly {
+  @flight.chick.build == Build.after(@journey.growth()) and @day_number == @journey.today()
+}
 
 pub fn screen() -> Screen {
   (width, height) = Window.size()

@@ -93,6 +93,17 @@ test "a day that's finished in another tab replaces the one that's being flown h
   expect heading(tab) == ["Day 2 · Stretch 2 of 7", "Stepping Stones"]
 }
 
+test "a day that another tab finished unheard isn't counted again when it ends here" {
+  set_time_limit(120s)
+  tab = open_after([])
+  tab.key_down("space")
+  tab.store(:local, "journey", saved([day(0, 1)]), is_heard: false)
+  wait(78s)
+  expect heading(tab) == ["Day 2 · Stretch 2 of 7", "Stepping Stones"]
+  expect tab.texts(css(".facts li"))[..2] == ["Wings 100%", "Legs 112%"]
+  expect tab.stored(:local, "journey") == saved([day(0, 1)])
+}
+
 test "a save that can't be read hatches a new chick" {
   tab = open_after([day(1, 1)])
   tab.store(:local, "journey", `{"days": [{"work": -1}]}`)
