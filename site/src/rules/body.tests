@@ -21,6 +21,26 @@ test "work is the energy of the change in motion" {
   expect work_between(before, before) == 0
 }
 
+test "work depends on the change alone, however fast and hard the stroke" (
+  start: (i8, i8, i8),
+  change: (i8, i8, i8),
+) {
+  before = Body {
+    position: Vector {},
+    velocity: Vector { x: F64(start.0), y: F64(start.1) } * 10.0,
+    spin: F64(start.2),
+  }
+
+  shove = Vector { x: F64(change.0), y: F64(change.1) } * 10.0
+  after = Body { ..before, velocity: before.velocity + shove, spin: before.spin + F64(change.2) }
+
+  // Half of four kilograms times the square of each speed, where the ends are 0.17 m from the
+  // middle.
+  speeds = [0.1 * F64(change.0), 0.1 * F64(change.1), 0.17 * F64(change.2)]
+  joules = 2.0 * (speeds[0].powi(2) + speeds[1].powi(2) + speeds[2].powi(2))
+  expect F64(work_between(before, after)).is_near(joules, 0.5001)
+}
+
 test "a glide goes several times further than it sinks, and further on bigger wings" {
   (small, big) = (after_gliding(6, span: 1.0).position, after_gliding(6, span: 1.5).position)
   expect small.x > -2.5 * small.y > 0.0

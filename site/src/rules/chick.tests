@@ -7,6 +7,11 @@ fn chick_at(x: F64, y: F64, build: Build = Build {}) -> Chick {
   Chick { body: Body { position: Vector { x, y } }, build, coil: 1.0 }
 }
 
+fn after_gliding(take chick: Chick, seconds: Int) -> Chick {
+  for _ in 0..seconds * 120 { chick.advance(1.0 / 120.0, true, 0.0, []) }
+  chick
+}
+
 test "every flap lifts the chest, however tired or tilted the chick is" (
   puff: u8,
   wind_up: u8,
@@ -57,6 +62,39 @@ test "growth strengthens the half that grew, and not the other" {
   expect kicked(chick_at(500.0, 170.0, build: eagle), ground).body.velocity.x == 360.0
   expect kicked(chick_at(500.0, 185.0, build: eagle), ground).body.velocity.x == 0.0
   expect kicked(chick_at(500.0, 185.0, build: lion), ground).body.velocity.x == 540.0
+}
+
+test "growth swings the body harder, and only the wings' growth stretches a glide" {
+  eagle = chick_at(0.0, 0.0, build: Build { eagle: 1.5 })
+  lion = chick_at(0.0, 0.0, build: Build { lion: 1.5 })
+  expect flapped(eagle).body.spin == 7.5 and flapped(lion).body.spin == 5.0
+  expect kicked(eagle, []).body.spin == -4.5 and kicked(lion, []).body.spin == -6.75
+  plain = after_gliding(chick_at(0.0, 0.0), seconds: 6).body
+  expect after_gliding(lion, seconds: 6).body == plain
+  expect after_gliding(eagle, seconds: 6).body.position.y > plain.position.y + 50.0
+}
+
+test "the paws reach from the rump, so rearing brings them nearer the ground" {
+  var chick = chick_at(500.0, 175.0)
+  chick.body.pitch = 0.5
+  expect chick.foothold(ground) is not none
+  chick.body.pitch = -0.5
+  expect chick.foothold(ground) is none
+}
+
+test "a spring soaks up a fall first, so it rises as high as one from rest" {
+  var falling = chick_at(500.0, 170.0)
+  falling.body.velocity.y = -500.0
+  expect kicked(falling, ground).body.velocity == Vector { x: 360.0, y: 340.0 }
+}
+
+test "a kick uncoils the legs, whether or not it finds a rock" {
+  expect kicked(chick_at(500.0, each(170.0, 600.0)), ground).coil == 0.0
+}
+
+test "a glide slowly brings the puff back" {
+  expect after_gliding(Chick { ..chick_at(0.0, 0.0), puff: 0.0 }, seconds: 2).puff
+    .is_near(0.1, 1e-9)
 }
 
 test "a rest on a rock brings the puff back" {

@@ -96,6 +96,33 @@ test "a chick that falls in the river starts again on the last ledge, rested" {
   expect flight.dunkings == 1 and flight.chick.puff == 1.0
 }
 
+test "a kick at the water doesn't swim the chick forward" {
+  var flight = hatchling()
+  _ = flight.press(space)
+  flight.chick.body = Body { position: Vector { x: 2000.0, y: -1.0 } }
+  flight.chick.coil = 1.0
+  expect flight.pass(1) == [:splashed] and flight.release(space)?.move == :swing
+  _ = flight.pass(80)
+  expect flight.is_swimming() and flight.chick.body.position.x == 2000.0
+}
+
+test "the paws can spring off an overhang that's in the layout" {
+  overhang = Ledge { left: 1900.0, right: 2100.0, height: 500.0 }
+  var flight = Flight(Layout { ..layout, overhangs: [overhang] }, Build {})
+  _ = flight.press(space)
+  flight.chick.body.position = Vector { x: 2017.0, y: 450.0 }
+  expect flight.release(space)?.move == :spring(Vector { x: 2000.0, y: 500.0 })
+}
+
+test "warm air and a feather each give some puff back" {
+  (x, y, puff) = each((2000.0, 500.0, 0.005), (5000.0, 800.0, 0.12), (3000.0, 500.0, 0.0))
+  var flight = Flight(Layout { ..layout, thermals: [2000.0] }, Build {})
+  flight.chick.body.position = Vector { x, y }
+  flight.chick.puff = 0.0
+  _ = flight.step()
+  expect flight.chick.puff.is_near(puff, 1e-9)
+}
+
 test "the day ends at the finish line, or else at sunset" {
   var flight = hatchling()
   _ = flight.pass(75 * 120 - 1)

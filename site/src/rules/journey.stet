@@ -10,6 +10,8 @@ pub Day is Json
 
 pub fn Day.of(flight: Flight) -> Day {
   claim result.work == flight.work()
+  claim result.ticks == flight.ticks and result.dunkings == flight.dunkings
+  claim result.feathers == flight.layout.feathers.size - flight.feathers_left.size
 
   Day {
     has_arrived: flight.outcome() == :arrived,

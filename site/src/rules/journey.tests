@@ -15,6 +15,13 @@ test "a stretch that wasn't finished comes again, but its work still counts" {
   expect journey.growth() == Halves { eagle: 100, lion: 100 }
 }
 
+test "sunsets go on making the chick stronger, long after a week" {
+  build = Journey { days: List.filled(20, day(3, 1, has_arrived: false)) }.build()
+
+  // That's 1,500 points and 500, and a strength is 1 + 1.2 × points / (points + 900).
+  expect build.eagle.is_near(1.75, 1e-9) and build.lion.is_near(1.0 + 3.0 / 7.0, 1e-9)
+}
+
 test "a day counts once" {
   var journey = Journey()
   expect journey.sleep(1, day(1, 1))

@@ -19,6 +19,12 @@ test "reach is measured in a circle, even past a corner" {
   expect block().contact(at(230.0, 140.0), 50.0)?.point == at(200.0, 100.0)
 }
 
+test "a rock is touched from any side at full reach, and not from a little further" {
+  from = each(at(-30.0, 50.0), at(230.0, 50.0), at(100.0, 130.0), at(100.0, -30.0))
+  expect block().contact(from, 30.0)?.distance == 30.0
+  expect block().contact(from, 29.9) is none
+}
+
 test "the nearer of two rocks is the one that's touched" {
   rocks = [pillar(0.0, 100.0, 200.0), overhang(0.0, 100.0, 260.0)]
   expect nearest_contact(rocks, at(50.0, 220.0), 60.0)?.point == at(50.0, 200.0)
