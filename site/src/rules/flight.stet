@@ -113,6 +113,11 @@ pub fn Flight.release(edit self, button: Button) -> Stroke? {
 // Where a release would spring from now, which is the spot to light up.
 pub fn Flight.foothold(self) -> Contact? {
   claim if @held.is_empty() { result is none }
+  claim if result is not none {
+    any rock in @rocks {
+      identical(result, rock.contact(@chick.body.rump(), @chick.reach()))
+    }
+  }
 
   if @is_spread() { @chick.foothold(@rocks) } else { none }
 }
