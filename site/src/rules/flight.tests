@@ -80,6 +80,18 @@ test "work goes to the half that did it" {
   expect flight.work() == Halves { eagle: 22, lion: 6 }
 }
 
+test "feeble strokes add up" {
+  var flight = aloft(Build {})
+  _ = flight.press(space)
+  for _ in 0..12 {
+    _ = flight.press(finger)
+    _ = flight.release(finger)
+  }
+
+  // A full flap takes 21.9 joules, a hurried one 0.49, and an uncoiled kick at the air 0.047.
+  expect flight.work() == Halves { eagle: 28, lion: 1 }
+}
+
 test "a feather is caught once" {
   var flight = hatchling()
   _ = flight.press(space)
