@@ -167,6 +167,35 @@ test "no playing puts the chick inside a rock, or speeds it up by a kick at the 
   }
 }
 
+// Half of four kilograms times the square of each speed, where the ends are 0.17 m from the middle.
+fn joules_between(before: Body, after: Body) -> F64 {
+  shove = after.velocity.distance_to(before.velocity) / 100.0
+  2.0 * (shove.powi(2) + (0.17 * (after.spin - before.spin)).powi(2))
+}
+
+test "a day's work is what its strokes did to the body, however many and however feeble" (
+  rhythm: List<(Bool, u8)>,
+) {
+  var flight = hatchling(), eagle = 0.0, lion = 0.0
+  for (is_key, pause) in rhythm + rhythm + rhythm {
+    (button, before) = (if is_key { space } else { finger }, flight.chick.body)
+    if flight.held.has(button) {
+      _ = flight.release(button)
+      lion += joules_between(before, flight.chick.body)
+    } else {
+      _ = flight.press(button)
+      eagle += joules_between(before, flight.chick.body)
+    }
+
+    _ = flight.pass(pause % 32)
+  }
+
+  // A total is in whole joules, and a stroke can be measured to the nearest thousandth of one.
+  error = 0.5 + 0.0005 * F64(flight.strokes.size)
+  expect F64(flight.work().eagle).is_near(eagle, error)
+  expect F64(flight.work().lion).is_near(lion, error)
+}
+
 // A chick that's far above any rock, in still air.
 fn aloft(build: Build) -> Flight {
   var flight = Flight(layout, build)
