@@ -81,7 +81,7 @@ fn show_stroke(made: Stroke?) {
   @scene.show_stroke(stroke)
 
   // A stroke that did more work is louder.
-  force = min(0.25 + F64(stroke.work) / 40.0, 1.0)
+  force = min(0.25 + F64(stroke.millijoules) / 40_000.0, 1.0)
   match stroke.move {
     :flap => sound.play(:flap, force: force)
     :swing => sound.play(:swing)

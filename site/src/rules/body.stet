@@ -17,12 +17,13 @@ pub data Body { position: Vector, velocity: Vector = Vector {}, pitch: F64 = 0.0
 pub fn Body.chest(self) -> Vector { @position + heading(@pitch) * half_length }
 pub fn Body.rump(self) -> Vector { @position - heading(@pitch) * half_length }
 
-// The work of a stroke, in whole joules. It's the energy of the change that the stroke really made
+// The work of a stroke, in millijoules. It's the energy of the change that the stroke really made
 // to the body's motion, so a feeble flap or a kick at thin air counts for little.
 pub fn work_between(before: Body, after: Body) -> Size {
   shove = (after.velocity - before.velocity).length() / 100.0
   swing = (after.spin - before.spin) * half_length / 100.0
-  (kilograms * (shove * shove + swing * swing) / 2.0).round().to_int_clamped(0, Size.largest())
+  joules = kilograms * (shove * shove + swing * swing) / 2.0
+  (1000.0 * joules).round().to_int_clamped(0, Size.largest())
 }
 
 // The height that the body would have if all of its speed were turned into height.

@@ -16,8 +16,8 @@ test "work is the energy of the change in motion" {
   before = body_at(0.0, 0.0, speed: 500.0)
 
   // Four kilograms at five meters a second have 50 joules.
-  expect work_between(before, Body { ..before, velocity: Vector { x: 800.0, y: 400.0 } }) == 50
-  expect work_between(before, Body { ..before, spin: -10.0 }) == 6
+  expect work_between(before, Body { ..before, velocity: Vector { x: 800.0, y: 400.0 } }) == 50_000
+  expect work_between(before, Body { ..before, spin: -10.0 }) == 5780
   expect work_between(before, before) == 0
 }
 
@@ -38,7 +38,7 @@ test "work depends on the change alone, however fast and hard the stroke" (
   // middle.
   speeds = [0.1 * F64(change.0), 0.1 * F64(change.1), 0.17 * F64(change.2)]
   joules = 2.0 * (speeds[0].powi(2) + speeds[1].powi(2) + speeds[2].powi(2))
-  expect F64(work_between(before, after)).is_near(joules, 0.5001)
+  expect F64(work_between(before, after)).is_near(1000.0 * joules, 0.5001)
 }
 
 test "a glide goes several times further than it sinks, and further on bigger wings" {

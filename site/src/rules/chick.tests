@@ -29,9 +29,9 @@ test "a hurried or breathless flap does less work than a full one" {
   fresh = chick_at(0.0, 0.0)
 
   // Being shoved at 3.2 m/s takes 20.5 joules, and rearing at 0.85 m/s takes another 1.4.
-  expect work_between(fresh.body, flapped(fresh).body) == 22
-  expect work_between(fresh.body, flapped(Chick { ..fresh, wind_up: 0.0 }).body) == 0
-  expect work_between(fresh.body, flapped(Chick { ..fresh, puff: 0.0 }).body) == 1
+  expect work_between(fresh.body, flapped(fresh).body) == 21_925
+  expect work_between(fresh.body, flapped(Chick { ..fresh, wind_up: 0.0 }).body) == 493
+  expect work_between(fresh.body, flapped(Chick { ..fresh, puff: 0.0 }).body) == 1370
 }
 
 test "a kick in midair only swings the rump up" {

@@ -19,7 +19,7 @@ pub type Button = key(Text) | pointer(Int)
 // A kick is a `swing` in midair, and a `spring` from the spot of rock that the paws touched.
 pub type Move = flap | swing | spring(Vector)
 
-pub data Stroke { move: Move, work: Size, seconds: F64, position: Vector }
+pub data Stroke { move: Move, millijoules: Size, seconds: F64, position: Vector }
 
 pub fn Stroke.is_flap(self) -> Bool { @move is :flap }
 pub fn Stroke.is_kick(self) -> Bool { @move is :swing | :spring(_) }
@@ -60,7 +60,7 @@ pub fn Flight.press(edit self, button: Button) -> Stroke? {
   claim changes_only_by_stroke(old self, self)
   claim if result is some(stroke) {
     stroke.is_flap()
-      and stroke.work == work_between(old @chick.body, @chick.body)
+      and stroke.millijoules == work_between(old @chick.body, @chick.body)
       and identical(@strokes, old @strokes + [stroke])
   }
 
@@ -90,7 +90,7 @@ pub fn Flight.release(edit self, button: Button) -> Stroke? {
   claim if result is some(stroke) {
     stroke.is_kick()
       and (stroke.move is :spring(_)) == paws_touch
-      and stroke.work == work_between(old @chick.body, @chick.body)
+      and stroke.millijoules == work_between(old @chick.body, @chick.body)
       and identical(@strokes, old @strokes + [stroke])
   }
 
@@ -133,23 +133,30 @@ spec fn changes_only_by_stroke(before: Flight, after: Flight) -> Bool {
 fn record(move: Move, before: Body, after: Body, ticks: Size) -> Stroke {
   Stroke {
     move,
-    work: work_between(before, after),
+    millijoules: work_between(before, after),
     seconds: F64(ticks) * tick,
     position: after.position,
   }
 }
 
-// The joules that each half has put in so far.
+// The joules that each half has put in so far. Only the totals are rounded, since a day can have
+// hundreds of strokes that each do less than half a joule.
 pub fn Flight.work(self) -> Halves {
-  claim result.eagle == @strokes.sum(s => if s.move is :flap { s.work } else { 0 })
-  claim result.lion == @strokes.sum(s => if s.move is :flap { 0 } else { s.work })
+  spec flapping = @strokes.sum(s => if s.move is :flap { s.millijoules } else { 0 })
+  spec kicking = @strokes.sum(s => if s.move is :flap { 0 } else { s.millijoules })
+  claim (1000 * result.eagle - flapping).abs() <= 500
+  claim (1000 * result.lion - kicking).abs() <= 500
 
-  var work = Halves {}
+  var total = Halves {}
   for stroke in @strokes {
-    if stroke.is_flap() { work.eagle += stroke.work } else { work.lion += stroke.work }
+    if stroke.is_flap() {
+      total.eagle += stroke.millijoules
+    } else {
+      total.lion += stroke.millijoules
+    }
   }
 
-  work
+  Halves { eagle: (total.eagle + 500) / 1000, lion: (total.lion + 500) / 1000 }
 }
 
 pub fn Flight.seconds(self) -> F64 { F64(@ticks) * tick }

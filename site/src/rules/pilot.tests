@@ -1,4 +1,5 @@
 // A stand-in for a player, who looks at the screen twelve times a second and has one button.
+import random
 import ./flight { Button, Flight }
 
 const button = Button.key("Space")
@@ -13,10 +14,18 @@ pub table Style | clearance: F64 {
 }
 
 pub fn play(edit flight: Flight, style: Style) {
-  while flight.outcome() is none {
-    _ = if wants_to_hold(flight, style) { flight.press(button) } else { flight.release(button) }
-    for _ in 0..ticks_per_look { _ = flight.step() }
-  }
+  while flight.outcome() is none { look(edit flight, style, ticks_per_look) }
+}
+
+// Each look comes a little early or late, as a person's would, so each `seed` is another try.
+pub fn play_unevenly(edit flight: Flight, style: Style, seed: Int) {
+  var rng = random.new(seed)
+  while flight.outcome() is none { look(edit flight, style, ticks_per_look - 2 + rng.below(5)) }
+}
+
+fn look(edit flight: Flight, style: Style, ticks: Int) {
+  _ = if wants_to_hold(flight, style) { flight.press(button) } else { flight.release(button) }
+  for _ in 0..ticks { _ = flight.step() }
 }
 
 fn wants_to_hold(flight: Flight, style: Style) -> Bool {
