@@ -1,4 +1,5 @@
 import ./canyon { Ledge }
+import ./stretches { Stretch }
 
 const space = Button.key("Space")
 const finger = Button.pointer(1)
@@ -90,6 +91,15 @@ test "feeble strokes add up" {
 
   // A full flap takes 21.9 joules, a hurried one 0.49, and an uncoiled kick at the air 0.047.
   expect flight.work() == Halves { eagle: 28, lion: 1 }
+}
+
+test "a chick that's wedged in a crack has no fall for its wings to check" {
+  var flight = Flight(Stretch.stair.layout(), Build {})
+  flight.chick.body.position = Vector { x: 4475.0, y: 680.0 }
+  _ = flight.pass(1200)
+  expect flight.dunkings == 0 and flight.chick.body.position.y < 300.0
+  _ = flight.press(space)
+  expect flight.work() == Halves { eagle: 22 }
 }
 
 test "a feather is caught once" {
