@@ -1,7 +1,9 @@
+import ./body { Body }
 import ./flight { Flight }
 import ./growth { Build, Halves }
 import ./pilot { Style, play }
 import ./rock
+import ./vector { Vector }
 
 // A hatchling, and the two most lopsided chicks that a week can raise.
 const builds: List<Build> = [Build {}, Build { eagle: 1.5 }, Build { lion: 1.5 }]
@@ -51,6 +53,32 @@ test "on the stones, flying works the eagle, and bounding works the lion and is 
   expect flown.work().eagle > 2 * flown.work().lion
   expect bounded.work().lion > 2 * bounded.work().eagle
   expect bounded.seconds() < flown.seconds()
+}
+
+// Work is measured from the body's speed, so that has to be the speed that it's seen to have.
+test "a body that has come to rest has no speed, wherever in the canyon it was dropped" {
+  set_time_limit(120s)
+  (layout, is_spread) = (each(Stretch.all).layout(), each(false, true))
+  (rocks, tick) = (layout.rocks(), 1.0 / 120.0)
+  var resting = 0
+  for ledge in layout.perches()[1..] {
+    for before in [-60.0, 20.0, 75.0] {
+      var body = Body { position: Vector { x: ledge.left - before, y: ledge.height + 40.0 } }
+      var earlier = body.position
+      for ticks in 0..720 {
+        if ticks == 600 { earlier = body.position }
+        if is_spread { body.glide(tick, 1.0, 0.0) } else { body.fall(tick) }
+        _ = body.collide(tick, rocks)
+      }
+
+      if body.position.y > 0.0 and body.position.distance_to(earlier) < 2.0 {
+        resting += 1
+        expect body.velocity.length() < 20.0
+      }
+    }
+  }
+
+  expect resting > 0
 }
 
 test "ledges and hints are in order, and no feather is buried in a rock" {
