@@ -91,12 +91,14 @@ fn Body.drift(edit self, seconds: F64, drag: F64) {
 
 // Moves the body out of any rock that it has sunk into, and returns whether it's standing on one.
 pub fn Body.collide(edit self, seconds: F64, rocks: [Rock]) -> Bool {
-  var is_standing = false
+  var is_standing = false, last_normal: Vector? = none
   for end in [half_length, -half_length] {
     ball = @position + heading(@pitch) * end
     contact = nearest_contact(rocks, ball, radius) else continue
     @bump(contact)
     is_standing = is_standing or contact.normal.y > 0.7
+    if last_normal is some(normal) { @jam(normal, contact.normal) }
+    last_normal = contact.normal
   }
 
   if is_standing {
@@ -110,4 +112,9 @@ pub fn Body.collide(edit self, seconds: F64, rocks: [Rock]) -> Bool {
 fn Body.bump(edit self, contact: Contact) {
   @position += contact.normal * (radius - contact.distance)
   @velocity -= contact.normal * min(@velocity.dot(contact.normal), 0.0)
+}
+
+// In a crack, sliding down one side only drives the body into the other, so it stops.
+fn Body.jam(edit self, one_side: Vector, other_side: Vector) {
+  if one_side.dot(other_side) < 0.0 and @velocity.dot(one_side) < 0.0 { @velocity = Vector {} }
 }
