@@ -1,5 +1,5 @@
-import test_tabs { css }
-import ./helpers { day, heading, open_after }
+import test_tabs { css, wait }
+import ./helpers { day, fly_until_night, heading, open_after }
 
 with test_tabs
 
@@ -21,4 +21,23 @@ test "the ending adds up the journey, and a new chick starts from nothing" {
   tab.click("Hatch a new chick")
   tab.reload()
   expect tab.texts(css("h1")) == ["Half Eagle, Half Lion"]
+}
+
+test "a double tap on the last night's button doesn't erase the journey" {
+  set_time_limit(4m)
+  tab = open_after(List.filled(6, day(0, 1)))
+  tab.resize(390, 700)
+  fly_until_night(tab)
+  journey = tab.stored(:local, "journey")
+  wait(1s)
+  tab.hover("Wake up")
+  for _ in 0..2 {
+    tab.pointer_down()
+    tab.pointer_up()
+    wait(200ms)
+  }
+
+  expect tab.stored(:local, "journey") == journey
+  tab.press("escape")
+  expect heading(tab) == ["Home in 7 days", "Mostly Lion"]
 }
