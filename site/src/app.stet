@@ -22,6 +22,9 @@ claim never uses Chick.kick except [Flight.release]
 claim before Journey.sleep(_, _, day) { Day.of returned day }
 claim never uses Journey.sleep except [game.fall_asleep]
 
+// A journey is only forgotten once the player has been asked, and has said yes.
+claim before game.hatch() { dialog.confirm returned true }
+
 // Nothing lights up a rock but the one function that's proved to light the right one.
 claim never uses draw_foothold except [Scene.draw_markers]
 
