@@ -62,7 +62,7 @@ pub view Paused() {
   </section>
 }
 
-action ask_to_hatch() {
+pub action ask_to_hatch() {
   skip if running
 
   is_sure = await dialog.confirm(

@@ -1,4 +1,5 @@
 // The card at the end of the journey.
+import ./cards
 import ./game
 import ./night { percent }
 import ./rules/growth { divide }
@@ -31,6 +32,6 @@ pub view Home() {
         </li>
       }
     </ol>
-    <button class="prompt" on.click={game.hatch()}>"Hatch a new chick"</button>
+    <button class="prompt" on.click={cards.ask_to_hatch()}>"Hatch a new chick"</button>
   </section>
 }

@@ -19,6 +19,7 @@ test "the ending adds up the journey, and a new chick starts from nothing" {
   tab.press("up")
   expect tab.is_visible("Mostly Lion")
   tab.click("Hatch a new chick")
+  tab.click("Hatch")
   tab.reload()
   expect tab.texts(css("h1")) == ["Half Eagle, Half Lion"]
 }
