@@ -1,5 +1,5 @@
 import test_tabs { css, wait }
-import ./helpers { day, fly_until_night, heading, open_after }
+import ./helpers { day, fly_until_night, heading, open_after, saved }
 
 with test_tabs
 
@@ -41,4 +41,13 @@ test "a double tap on the last night's button doesn't erase the journey" {
   expect tab.stored(:local, "journey") == journey
   tab.press("escape")
   expect heading(tab) == ["Home in 7 days", "Mostly Lion"]
+}
+
+test "an ending that was left open can't erase the chick that another tab has raised since" {
+  tab = open_after(List.filled(7, day(1, 1)))
+  tab.store(:local, "journey", saved([day(1, 0), day(1, 0)]), is_heard: false)
+  tab.click("Hatch a new chick")
+  tab.click("Hatch")
+  expect tab.stored(:local, "journey") == saved([day(1, 0), day(1, 0)])
+  expect heading(tab) == ["Day 3 · Stretch 3 of 7", "The Long Water"]
 }

@@ -104,6 +104,16 @@ test "a day that another tab finished unheard isn't counted again when it ends h
   expect tab.stored(:local, "journey") == saved([day(0, 1)])
 }
 
+test "a day that was flown by a chick that another tab has replaced doesn't grow the new one" {
+  set_time_limit(120s)
+  tab = open_after([day(1, 0)])
+  tab.key_down("space")
+  tab.store(:local, "journey", saved([day(0, 1, has_arrived: false)]), is_heard: false)
+  wait(78s)
+  expect tab.stored(:local, "journey") == saved([day(0, 1, has_arrived: false)])
+  expect heading(tab) == ["Day 2 · Stretch 1 of 7", "The First Hop"]
+}
+
 test "a save that can't be read hatches a new chick" {
   tab = open_after([day(1, 1)])
   tab.store(:local, "journey", `{"days": [{"work": -1}]}`)
