@@ -25,6 +25,9 @@ claim never uses Journey.sleep except [game.fall_asleep]
 // A journey is only forgotten once the player has been asked, and has said yes.
 claim before game.hatch() { dialog.confirm returned true }
 
+// Nothing overwrites a saved journey but the one function that checks whose it is.
+claim never uses Storage.set except [game.save, sound.toggle]
+
 // Nothing lights up a rock but the one function that's proved to light the right one.
 claim never uses draw_foothold except [Scene.draw_markers]
 

@@ -55,6 +55,9 @@ pub fn wake() {
   if @phase == :home { @scene.go_home(@flight.layout, screen()) }
 }
 
+// Returns false, and saves nothing, if another tab has changed the journey since it was `seen`.
+pub fn save(seen: Journey, next: Journey) -> Bool { @saved.change(it => it.move_on(seen, next)) }
+
 // Forgets the journey, and starts another from the nest.
 pub fn hatch() {
   @saved.set(Journey())

@@ -79,6 +79,16 @@ pub fn Journey.sleep(edit self, number: Int, day: Day) -> Bool {
   true
 }
 
+// Moves on to `next`, but only from the journey that was `seen`. Any other is another tab's.
+pub fn Journey.move_on(edit self, seen: Journey, next: Journey) -> Bool {
+  claim result == (old @days == seen.days)
+  claim @days == if result { next.days } else { old @days }
+
+  if @days != seen.days { return false }
+  @days = next.days
+  true
+}
+
 pub table Nature | title: Str       | remark: Str {
   eagle          | "Mostly Eagle"   | "The back half is chiefly luggage, and has decided to enjoy the view."
   griffin        | "A True Griffin" | "The two halves have come to an agreement. Neither will say who won."
