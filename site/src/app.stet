@@ -19,14 +19,15 @@ claim never uses Chick.flap except [Flight.press]
 claim never uses Chick.kick except [Flight.release]
 
 // A chick grows only by falling asleep, and then from the work of a day that was really flown.
-claim before Journey.sleep(_, _, day) { Day.of returned day }
+claim before Journey.sleep(_, day) { Day.of returned day }
 claim never uses Journey.sleep except [game.fall_asleep]
 
 // A journey is only forgotten once the player has been asked, and has said yes.
-claim before game.hatch() { dialog.confirm returned true }
+claim before game.hatch(_) { dialog.confirm returned true }
 
 // Nothing overwrites a saved journey but the one function that checks whose it is.
 claim never uses Storage.set except [game.save, sound.toggle]
+claim never uses game.save except [game.fall_asleep, game.hatch]
 
 // Nothing lights up a rock but the one function that's proved to light the right one.
 claim never uses draw_foothold except [Scene.draw_markers]

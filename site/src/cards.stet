@@ -65,6 +65,7 @@ pub view Paused() {
 pub action ask_to_hatch() {
   skip if running
 
+  seen = game.journey
   is_sure = await dialog.confirm(
     "Hatch a new chick?",
     detail: "This chick's journey and growth will be forgotten.",
@@ -72,5 +73,5 @@ pub action ask_to_hatch() {
     decline: "Keep this one",
     is_destructive: true,
   )
-  if is_sure { game.hatch() }
+  if is_sure { game.hatch(seen) }
 }

@@ -58,9 +58,9 @@ pub fn wake() {
 // Returns false, and saves nothing, if another tab has changed the journey since it was `seen`.
 pub fn save(seen: Journey, next: Journey) -> Bool { @saved.change(it => it.move_on(seen, next)) }
 
-// Forgets the journey, and starts another from the nest.
-pub fn hatch() {
-  @saved.set(Journey())
+// Forgets the journey that was `seen`, and starts another from the nest.
+pub fn hatch(seen: Journey) {
+  _ = save(seen, Journey())
   wake()
 }
 
@@ -146,8 +146,10 @@ fn fly(seconds: F64) {
 action fall_asleep() {
   skip if running
 
-  (number, day) = (@day_number, Day.of(@flight))
-  if not @saved.change(it => it.sleep(number, day)) {
+  day = Day.of(@flight)
+  var tomorrow = copy @journey
+  tomorrow.sleep(day)
+  if not save(@journey, tomorrow) {
     wake()
     return
   }

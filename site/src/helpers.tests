@@ -16,7 +16,7 @@ pub fn day(eagle: Size, lion: Size, has_arrived: Bool = true) -> Day {
 
 pub fn saved(days: [Day]) -> Text {
   var journey = Journey()
-  for day in days { _ = journey.sleep(journey.today(), day) }
+  for day in days { journey.sleep(day) }
   json.encode(journey)
 }
 

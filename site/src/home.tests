@@ -45,8 +45,8 @@ test "a double tap on the last night's button doesn't erase the journey" {
 
 test "an ending that was left open can't erase the chick that another tab has raised since" {
   tab = open_after(List.filled(7, day(1, 1)))
-  tab.store(:local, "journey", saved([day(1, 0), day(1, 0)]), is_heard: false)
   tab.click("Hatch a new chick")
+  tab.store(:local, "journey", saved([day(1, 0), day(1, 0)]), is_heard: each(false, true))
   tab.click("Hatch")
   expect tab.stored(:local, "journey") == saved([day(1, 0), day(1, 0)])
   expect heading(tab) == ["Day 3 · Stretch 3 of 7", "The Long Water"]

@@ -64,22 +64,16 @@ pub fn Journey.growth(self) -> Halves {
 
 pub fn Journey.build(self) -> Build { Build.after(@growth()) }
 
-// Ends the day with this number. Any other is refused, so a day that's flown in two tabs only
-// counts once.
-pub fn Journey.sleep(edit self, number: Int, day: Day) -> Bool {
-  claim result == (number == old @days.size + 1)
-  claim @days == if result { old @days + [day] } else { old @days }
-  claim if result {
-    @growth().eagle == old @growth().eagle + divide(day.work).eagle
-      and @growth().lion == old @growth().lion + divide(day.work).lion
-  }
+pub fn Journey.sleep(edit self, day: Day) {
+  claim @days == old @days + [day]
+  claim @growth().eagle == old @growth().eagle + divide(day.work).eagle
+  claim @growth().lion == old @growth().lion + divide(day.work).lion
 
-  if number != @today() { return false }
   @days.push(day)
-  true
 }
 
-// Moves on to `next`, but only from the journey that was `seen`. Any other is another tab's.
+// Moves on to `next`, but only from the journey that was `seen`. So a day that's flown in two tabs
+// counts once, and neither tab can change a chick that it hasn't shown.
 pub fn Journey.move_on(edit self, seen: Journey, next: Journey) -> Bool {
   claim result == (old @days == seen.days)
   claim @days == if result { next.days } else { old @days }

@@ -24,8 +24,9 @@ test "sunsets go on making the chick stronger, long after a week" {
 
 test "a day counts once" {
   var journey = Journey()
-  expect journey.sleep(1, day(1, 1))
-  expect not journey.sleep(1, day(1, 1))
+  tomorrow = Journey { days: [day(1, 1)] }
+  expect journey.move_on(Journey(), tomorrow)
+  expect not journey.move_on(Journey(), tomorrow)
   expect journey.days.size == 1
 }
 
@@ -39,7 +40,7 @@ fn raised(style: pilot.Style) -> Journey {
   while journey.stretch() is some(stretch) and journey.today() < 20 {
     var flight = Flight(stretch.layout(), journey.build())
     play(edit flight, style)
-    expect journey.sleep(journey.today(), Day.of(flight))
+    journey.sleep(Day.of(flight))
   }
 
   journey
