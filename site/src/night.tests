@@ -64,6 +64,17 @@ test "a key that's still down at nightfall doesn't skip the night, or carry into
   expect strokes(tab) == ["1 flap", "0 kicks"]
 }
 
+test "a beat that runs on into the dusk doesn't turn the sound back on" {
+  set_time_limit(120s)
+  tab = open_after([])
+  tab.click("Sound")
+  tab.press("space")
+  wait(76s)
+  tab.press("space")
+  expect tab.count(css(".effort, .sheet")) == 0
+  expect tab.attribute("Sound", "aria-pressed") == "false"
+}
+
 test "the morning shows the strengths that the saved nights add up to" {
   tab = open_after([day(900, 100), day(10, 30, has_arrived: false)])
   expect heading(tab) == ["Day 3 · Stretch 2 of 7", "Stepping Stones"]

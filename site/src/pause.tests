@@ -40,3 +40,14 @@ test "a chick is only replaced in mid-journey after a yes" {
   tab.click("Hatch")
   expect tab.texts(css("h1")) == ["Half Eagle, Half Lion"]
 }
+
+test "Space flies on after a click on Keep this one" {
+  tab = open_after([day(1, 0)])
+  tab.press("space")
+  tab.press("p")
+  tab.click("Hatch a new chick")
+  tab.click("Keep this one")
+  wait(200ms)
+  tab.press("space")
+  expect strokes(tab) == ["2 flaps", "2 kicks"]
+}
