@@ -1,7 +1,7 @@
 // Keys, the mouse and fingers, on their way to becoming presses and releases.
 import random
 import test_tabs { BrowserTab, css, open_blank_tab, wait }
-import ./helpers { canvas, strokes }
+import ./helpers { canvas, day, open_after, strokes }
 
 with test_tabs
 
@@ -120,4 +120,28 @@ test "any mix of keys, mouse, fingers and pauses has one flap to a press and one
     kicks = flaps - owed.size
     expect strokes(tab) == [flaps.with_noun("flap", "flaps"), kicks.with_noun("kick", "kicks")]
   }
+}
+
+test "whatever has been clicked, Space then flies, and does nothing else" {
+  set_time_limit(120s)
+  var rng = random.new(each(1, 2, 3))
+  tab = open_after([day(1, 0)])
+  tab.press("space")
+  for _ in 0..15 {
+    tab.click("Pause")
+    for _ in 0..rng.below(3) {
+      click_any(tab, "main button", edit rng)
+      if tab.count(css("dialog")) > 0 { click_any(tab, "dialog button", edit rng) }
+    }
+
+    sound = tab.attribute("Sound", "aria-pressed")
+    tab.press("space")
+    expect tab.is_visible("Pause") and tab.attribute("Sound", "aria-pressed") == sound
+  }
+}
+
+fn click_any(tab: BrowserTab, selector: Str, edit rng: random.Rng) {
+  labels = tab.texts(css(selector))
+  tab.click(css(selector, text: labels[rng.below(labels.size)]))
+  wait(200ms)
 }
