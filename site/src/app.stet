@@ -40,8 +40,8 @@ fn key_down(event: KeyEvent) {
   if event.key is "m" | "M" and not event.repeat { sound.toggle() }
   if not is_flight_key(event) { return }
 
-  // At night a fresh press is left to the button that has the focus.
-  if game.can_fly or event.repeat { event.prevent_default() }
+  // Only the cards that wait for a button leave a fresh press to the one that has the focus.
+  if game.phase is not :night | :home or event.repeat { event.prevent_default() }
   if not event.repeat { game.press(:key(event.code)) }
 }
 

@@ -52,8 +52,12 @@ pub view Paused() {
     <h1>"Paused"</h1>
     <Controls/>
     <p class="prompt">"Hold " <kbd>"Space"</kbd> " or the screen to fly on"</p>
-    // Space on one of these buttons presses it, and doesn't flap.
-    <footer on.keydown={if event.code == "Space" { event.stop_propagation() }}>
+    // Space on one of these buttons presses it, and doesn't flap, so a click mustn't leave the
+    // focus there.
+    <footer
+      on.keydown={if event.code == "Space" { event.stop_propagation() }}
+      on.mousedown={event.prevent_default()}
+    >
       <button class="ghost" on.click={game.wake()}>"Start the day again"</button>
       if game.day_number > 1 {
         <button class="ghost" on.click={ask_to_hatch()}>"Hatch a new chick"</button>
