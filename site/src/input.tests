@@ -62,6 +62,14 @@ test "a browser's shortcut doesn't flap, but a key that's let go under Control s
   expect strokes(tab) == ["1 flap", "1 kick"]
 }
 
+test "a key that's let go under Command kicks, though macOS never reports its release" {
+  tab = open_with_touch()
+  tab.key_down("space")
+  tab.key_down("meta")
+  tab.key_up("meta")
+  expect strokes(tab) == ["1 flap", "1 kick"]
+}
+
 type Control = space | up | mouse | thumb | finger
 
 fn push(tab: BrowserTab, control: Control) {
