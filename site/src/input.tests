@@ -103,7 +103,8 @@ test "any mix of keys, mouse, fingers and pauses has one flap to a press and one
     control = Control.all[rng.below(Control.all.size)]
     match rng.below(12) {
       0 => {
-        tab.press("p")
+        // A release could go unheard after any of these, so no kick may still be owed.
+        tab.press(["p", "escape", "meta"][rng.below(3)])
         owed = Set()
       }
       1 => {
