@@ -35,6 +35,8 @@ claim never uses draw_foothold except [Scene.draw_markers]
 fn is_flight_key(event: KeyEvent) -> Bool { event.code is "Space" | "ArrowUp" }
 
 fn key_down(event: KeyEvent) {
+  // While Command is down, macOS doesn't report that another key has been let go.
+  if event.meta { game.pause() }
   if event.ctrl or event.meta or event.alt { return }
   if event.key is "Escape" | "p" | "P" { game.pause() }
   if event.key is "m" | "M" and not event.repeat { sound.toggle() }

@@ -55,8 +55,9 @@ test "losing the focus pauses and lets go, though the tab is still showing" {
 test "a browser's shortcut doesn't flap, but a key that's let go under Control still kicks" {
   tab = open_with_touch()
   tab.key_down("space")
-  tab.press("{each("ctrl", "alt", "meta")}+up")
-  expect strokes(tab) == ["1 flap", "0 kicks"]
+  (modifier, kicks) = each(("ctrl", "0 kicks"), ("alt", "0 kicks"), ("meta", "1 kick"))
+  tab.press("{modifier}+up")
+  expect strokes(tab) == ["1 flap", kicks]
   tab.key_down("ctrl")
   tab.key_up("space")
   expect strokes(tab) == ["1 flap", "1 kick"]
