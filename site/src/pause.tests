@@ -51,3 +51,13 @@ test "Space flies on after a click on Keep this one" {
   tab.press("space")
   expect strokes(tab) == ["2 flaps", "2 kicks"]
 }
+
+test "the pause card's buttons can be reached on a small phone that's on its side" {
+  tab = open_after([day(1, 0)])
+  tab.resize(568, 260)
+  tab.press("space")
+  tab.press("p")
+  wait(1s)
+  (button, card) = (tab.bounding_box("Hatch a new chick"), tab.bounding_box(css(".sheet")))
+  expect button.y + button.height <= card.y + card.height
+}
