@@ -159,6 +159,25 @@ test "the title and the flight's readouts fit a phone, upright or on its side" {
   expect daylight.x + daylight.width < pause.x
 }
 
+// Presses go through these cards to the canvas, so they can't be scrolled.
+test "a card that waits for a press is never cut off, even on the smallest phones" {
+  set_time_limit(120s)
+  tab = open_after(List.filled(each(0..7), day(1, 1)))
+  for is_paused in [false, true] {
+    if is_paused {
+      tab.press("space")
+      tab.press("p")
+    }
+
+    for (width, height) in [(568, 260), (640, 280), (667, 320), (320, 450), (360, 560)] {
+      tab.resize(width, height)
+      (card, last) =
+        (tab.bounding_box(css(".sheet")), tab.bounding_box(css(".sheet > :last-child")))
+      expect last.y + last.height <= card.y + card.height
+    }
+  }
+}
+
 test "random clicks, keys and reloads never break the page" {
   set_time_limit(120s)
   tab = open_after([day(1, 3)])
