@@ -149,4 +149,13 @@ h1, p, dl, dd { margin: 0 }
   .prompt { padding: 0.5rem }
 }
 
+/* A see-through card can't be scrolled, so on the smallest screens it takes more of the picture. */
+@media (max-height: 350px) and (orientation: landscape) {
+  .sheet { width: min(30rem, 56vw); gap: 0.4rem; padding-block: 0.6rem }
+  .sheet h1 span { display: inline; font-size: 1em }
+  .controls { gap: 0.3rem }
+}
+
+@media (max-height: 600px) and (orientation: portrait) { .sheet { max-height: calc(100% - 4.5rem) } }
+
 @media (prefers-reduced-motion: reduce) { * { animation: none !important } }

@@ -169,7 +169,10 @@ test "a card that waits for a press is never cut off, even on the smallest phone
       tab.press("p")
     }
 
-    for (width, height) in [(568, 260), (640, 280), (667, 320), (320, 450), (360, 560)] {
+    for (width, height) in [
+      (568, 260), (568, 320), (568, 351), (640, 280), (667, 320), (320, 450), (320, 568),
+      (320, 601), (360, 560),
+    ] {
       tab.resize(width, height)
       (card, last) =
         (tab.bounding_box(css(".sheet")), tab.bounding_box(css(".sheet > :last-child")))
