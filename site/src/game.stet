@@ -119,10 +119,6 @@ task pause_when_away {
 }
 
 pub fn advance(seconds: F64) {
-  // The clock never presses or releases a button for the player.
-  claim never uses Flight.press
-  claim never uses Flight.release
-
   match @phase {
     :morning | :home => @scene.show_still(seconds, screen())
     :flying => fly(seconds)

@@ -2,6 +2,7 @@
 import browser
 import ./art/camera { Screen }
 import ./game
+import ./rules/flight { Flight }
 
 // A longer gap between frames slows the game down, so that a stutter can't cost a landing.
 const longest_frame_seconds = 0.1
@@ -33,6 +34,10 @@ fn hear_overlapping_click(event: PointerEvent) {
 }
 
 fn animate(canvas: HTMLCanvasElement) {
+  // The clock never presses or releases a button for the player.
+  claim never uses Flight.press
+  claim never uses Flight.release
+
   pen = canvas.get_context("2d") else return
   var last_frame = await Window.next_frame()
   loop {
