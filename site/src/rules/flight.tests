@@ -235,6 +235,27 @@ test "a glide that's kicked by a second button dives, and pays for its speed in 
   expect best_height(kicked) < at_kick - 30.0
 }
 
+test "with one button too, a midair kick starts a dive that's paid for in height" {
+  var kicked = aloft(Build {})
+  _ = kicked.press(space)
+  _ = kicked.pass(360)
+  expect kicked.release(space)?.move == :swing
+
+  // This one lets go and presses again in the same way, but its kick has no swing.
+  var plain = copy kicked
+  plain.chick.body.spin += 4.5
+  (diving, steady) = (after_pressing_again(kicked), after_pressing_again(plain))
+  expect diving.chick.body.velocity.x > steady.chick.body.velocity.x + 50.0
+  expect diving.chick.body.position.y < steady.chick.body.position.y - 20.0
+}
+
+fn after_pressing_again(take flight: Flight) -> Flight {
+  _ = flight.pass(4)
+  _ = flight.press(space)
+  _ = flight.pass(60)
+  flight
+}
+
 test "in still air, only a flap adds energy, whatever is kicked or held" (
   wings: u8,
   legs: u8,
