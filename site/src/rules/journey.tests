@@ -53,21 +53,21 @@ test "a week of flapping raises an eagle, a week of kicking a lion, and some of 
   expect scrambler.days.size == 7 and scrambler.nature() == :lion
 }
 
-// A pilot's time swings by seconds with one point of growth, so it may start the day again.
-fn can_beat_par(stretch: Stretch, build: Build) -> Bool {
-  for seed in 0..20 {
-    var flight = Flight(stretch.layout(), build)
-    play_unevenly(edit flight, :bounder, seed)
-    if Day.of(flight).beats_par(stretch) { return true }
-  }
+// The one try of the bounding pilot's that's flown on each stretch, in order.
+const winning_seeds = [0, 1, 0, 3, 5, 0, 1]
 
-  false
+test "one journey from the nest beats all of the mother's times, with one fixed flight a day" {
+  var journey = Journey()
+  for i, stretch in Stretch.all {
+    expect journey.stretch() == stretch
+    var flight = Flight(stretch.layout(), journey.build())
+    play_unevenly(edit flight, :bounder, winning_seeds[i])
+    expect Day.of(flight).beats_par(stretch)
+    journey.sleep(Day.of(flight))
+  }
 }
 
-test "good play beats the mother's time on every stretch, and flapping alone never does" {
-  (bounder, flier) = (raised(:bounder), raised(:flier))
-  for i, stretch in Stretch.all {
-    expect can_beat_par(stretch, Journey { days: bounder.days[..i] }.build())
-    expect not flier.days[i].beats_par(stretch)
-  }
+test "flapping alone never beats the mother's time" {
+  flier = raised(:flier)
+  for i, stretch in Stretch.all { expect not flier.days[i].beats_par(stretch) }
 }
