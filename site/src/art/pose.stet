@@ -53,7 +53,7 @@ pub fn Pose.of(flight: Flight) -> Pose {
 
 fn recent(flight: Flight, seconds: F64, is_wanted: fn(Stroke) -> Bool) -> Stroke? {
   stroke = try flight.strokes.last_where(is_wanted)
-  if flight.seconds() - stroke.seconds < seconds { stroke } else { none }
+  if flight.seconds() - stroke.seconds() < seconds { stroke } else { none }
 }
 
 // In a spring, the paws stay on the spot that they pushed from until the legs are straight.

@@ -19,8 +19,9 @@ pub type Button = key(Text) | pointer(Int)
 // A kick is a `swing` in midair, and a `spring` from the spot of rock that the paws touched.
 pub type Move = flap | swing | spring(Vector)
 
-pub data Stroke { move: Move, millijoules: Size, seconds: F64, position: Vector }
+pub data Stroke { move: Move, millijoules: Size, ticks: Size, position: Vector }
 
+pub fn Stroke.seconds(self) -> F64 { F64(@ticks) * tick }
 pub fn Stroke.is_flap(self) -> Bool { @move is :flap }
 pub fn Stroke.is_kick(self) -> Bool { @move is :swing | :spring(_) }
 
@@ -131,12 +132,7 @@ spec fn changes_only_by_stroke(before: Flight, after: Flight) -> Bool {
 }
 
 fn record(move: Move, before: Body, after: Body, ticks: Size) -> Stroke {
-  Stroke {
-    move,
-    millijoules: work_between(before, after),
-    seconds: F64(ticks) * tick,
-    position: after.position,
-  }
+  Stroke { move, millijoules: work_between(before, after), ticks, position: after.position }
 }
 
 // The joules that each half has put in so far. Only the totals are rounded, since a day can have

@@ -25,13 +25,15 @@ pub fn play_unevenly(edit flight: Flight, style: Style, seed: Int) {
 
 fn look(edit flight: Flight, style: Style, ticks: Int) {
   _ = if wants_to_hold(flight, style) { flight.press(button) } else { flight.release(button) }
-  for _ in 0..ticks { _ = flight.step() }
+  for _ in 0..ticks {
+    if flight.outcome() is none { _ = flight.step() }
+  }
 }
 
 fn wants_to_hold(flight: Flight, style: Style) -> Bool {
   chick = flight.chick
   (x, y) = (chick.body.position.x, chick.body.position.y + chick.body.velocity.y * 0.2)
-  waited = flight.seconds() - (flight.strokes.last()?.seconds else -1.0)
+  waited = flight.seconds() - (flight.strokes.last()?.seconds() else -1.0)
   ceiling = ceiling_ahead(flight, x)
   is_low = y < min(floor_ahead(flight, x, style) + style.clearance, ceiling - 120.0)
   if not flight.is_spread() {

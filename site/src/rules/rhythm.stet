@@ -26,7 +26,7 @@ pub fn rhythm_of(flight: Flight) -> Rhythm? {
 // The strokes of the last few seconds.
 fn since(flight: Flight, seconds: F64) -> [Stroke] {
   start = flight.seconds() - seconds
-  flight.strokes[flight.strokes.partition_point(stroke => stroke.seconds <= start)..]
+  flight.strokes[flight.strokes.partition_point(stroke => stroke.seconds() <= start)..]
 }
 
 fn is_rising(flaps: [Stroke]) -> Bool {
