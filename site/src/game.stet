@@ -5,6 +5,7 @@ import ./art/scene { Scene }
 import ./rules/flight { Button, Flight, Happening, Stroke, tick }
 import ./rules/growth { Build }
 import ./rules/journey { Day, Journey }
+import ./rules/rival { Rival, line_up }
 import ./rules/stretches { Stretch }
 import ./sound
 
@@ -22,6 +23,9 @@ pub var stretch = Stretch.first_hop
 pub var flight = Flight(@stretch.layout(), @journey.build())
 pub var scene = Scene(@flight, screen(), 0)
 pub var phase = Phase.morning
+
+// They line up at the first press.
+pub var rivals: List<Rival> = []
 
 // Time that has passed but doesn't yet make up a whole tick.
 var spare_seconds = 0.0
@@ -50,6 +54,7 @@ pub fn wake() {
   @stretch = @journey.stretch() else :eyrie
   @flight = Flight(@stretch.layout(), @journey.build())
   @scene = Scene(@flight, screen(), Int(@stretch))
+  @rivals = []
   @spare_seconds = 0.0
   @phase = if @journey.stretch() is none { :home } else { :morning }
   if @phase == :home { @scene.go_home(@flight.layout, screen()) }
@@ -69,6 +74,7 @@ pub fn press(button: Button) {
   claim Flight.press.calls.size == if old @can_fly { 1 } else { 0 }
 
   if not @can_fly { return }
+  if @phase == :morning { @rivals = line_up(@stretch) }
   @phase = :flying
   show_stroke(@flight.press(button))
 }
@@ -123,7 +129,10 @@ pub fn advance(seconds: F64) {
     :morning | :home => @scene.show_still(seconds, screen())
     :flying => fly(seconds)
     :paused => return
-    :dusk | :night => @scene.show_nightfall(seconds, screen(), @journey.build())
+    :dusk | :night => {
+      let_rivals_finish(seconds)
+      @scene.show_nightfall(seconds, screen(), @journey.build())
+    }
   }
 }
 
@@ -132,10 +141,23 @@ fn fly(seconds: F64) {
   while @spare_seconds >= tick and @flight.outcome() is none {
     @spare_seconds -= tick
     for happening in @flight.step() { show_happening(happening) }
+    for edit rival in @rivals { rival.replay.step() }
   }
 
+  @scene.show_rivals(seconds, @rivals, @spare_seconds)
   @scene.show_flight(seconds, screen(), @flight, @spare_seconds)
   if @flight.outcome() is not none { fall_asleep() }
+}
+
+// A rival that the player has beaten flies on while it fades.
+fn let_rivals_finish(seconds: F64) {
+  @spare_seconds += seconds
+  while @spare_seconds >= tick {
+    @spare_seconds -= tick
+    for edit rival in @rivals { rival.replay.step() }
+  }
+
+  @scene.show_rivals(seconds, @rivals, @spare_seconds)
 }
 
 // The day is saved at once, so closing the page at night loses nothing.

@@ -43,3 +43,13 @@ pub fn fly_until_night(tab: BrowserTab) {
 
   wait(2s)
 }
+
+pub fn rivals(tab: BrowserTab) -> List<Text> { tab.texts(css("[aria-label=Rivals] li")) }
+
+// From here on, each frame is too long for the game, and so counts as exactly a tenth of a second.
+pub fn count_frames(tab: BrowserTab) {
+  tab.set_frame_rate(8)
+  wait(1s)
+}
+
+pub fn pass_frames(count: Int) { wait(125ms * count) }

@@ -9,6 +9,9 @@ pub view Hud() {
   <Status/>
   if game.phase == :flying { <Advice/> }
   <Effort/>
+  <ul class="sr-only" aria-label="Rivals">
+    for rival in game.rivals { <li>"{rival.name} {rival.standing(game.flight)}"</li> }
+  </ul>
 }
 
 view Status() {

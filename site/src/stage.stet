@@ -3,6 +3,7 @@ import browser
 import ./art/camera { Screen }
 import ./game
 import ./rules/flight { Flight }
+import ./rules/replay { Replay }
 
 // A longer gap between frames slows the game down, so that a stutter can't cost a landing.
 const longest_frame_seconds = 0.1
@@ -34,9 +35,9 @@ fn hear_overlapping_click(event: PointerEvent) {
 }
 
 fn animate(canvas: HTMLCanvasElement) {
-  // The clock never presses or releases a button for the player.
-  claim never uses Flight.press
-  claim never uses Flight.release
+  // The clock never presses or releases a button for the player. A replay only has its own flight.
+  claim never uses Flight.press except [Replay.step]
+  claim never uses Flight.release except [Replay.step]
 
   pen = canvas.get_context("2d") else return
   var last_frame = await Window.next_frame()

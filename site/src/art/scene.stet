@@ -4,9 +4,11 @@ import ../rules/body { Body, radius }
 import ../rules/canyon { Layout, Ledge }
 import ../rules/flight { Flight, Happening, Stroke, daylight_seconds }
 import ../rules/growth { Build }
+import ../rules/rival { Rival }
 import ../rules/vector { Vector }
 import ./backdrop { draw_backdrop }
 import ./camera { Bounds, Camera, Screen }
+import ./ghost { Ghost, draw_ghosts }
 import ./griffin { Griffin, draw_griffin }
 import ./light { Light, midnight }
 import ./markers { draw_feather, draw_foothold, draw_puff }
@@ -18,6 +20,8 @@ import ./specks { Specks }
 import ./terrain { draw_ledge, draw_rock }
 import ./trail { Trail }
 import ./water { draw_river, draw_thermal, draw_waterfall }
+
+const limb_rate = 26.0
 
 // `nest` is where the chick woke, and `bed` is where it will sleep, which is under its mother's
 // chin. `veil` is the darkness that hides a cut from one place to another.
@@ -31,6 +35,8 @@ pub type Scene {
   pub readonly trail: Trail,
   specks: Specks = Specks(),
   pose: Pose = standing,
+  ghosts: List<Ghost> = [],
+  ghost_opacity: F64 = 1.0,
   hour: F64 = 0.0,
   clock: F64 = 0.0,
   veil: F64 = 1.0,
@@ -94,12 +100,14 @@ fn Scene.cut_to(edit self, bed: Vector, screen: Screen) {
   @pose = standing
   @camera = @portrait(screen)
   @veil = 1.0
+  @ghost_opacity = 0.0
 }
 
 // The chick drifts down to its bed, the rest of the day races by, and then it grows into `build`.
 pub fn Scene.show_nightfall(edit self, seconds: F64, screen: Screen, build: Build) {
   @pass(seconds)
   @is_flying = false
+  @ghost_opacity = max(@ghost_opacity - 0.7 * seconds, 0.0)
   @hour = min(@hour + 0.36 * seconds, midnight)
   @body.position += (@bed - @body.position) * easing(3.0, seconds)
   @body.pitch -= @body.pitch * easing(5.0, seconds)
@@ -122,12 +130,17 @@ pub fn Scene.show_flight(edit self, seconds: F64, screen: Screen, flight: Flight
   @hour = flight.seconds() / F64(daylight_seconds)
   @body = Body { ..body, position: body.position + body.velocity * ahead }
   @trail.extend(@body.position, flight.is_spread())
-  @pose += (Pose.of(flight) - @pose) * easing(26.0, seconds)
+  @pose += (Pose.of(flight) - @pose) * easing(limb_rate, seconds)
 
   // The camera lags, so it aims at where the chick is about to be.
   lead = at(0.25 * body.velocity.x, 0.3 * max(body.velocity.y, 0.0))
   wanted = Camera.following(@body.position + lead, screen)
   @camera += (wanted - @camera) * easing(3.5, seconds)
+}
+
+pub fn Scene.show_rivals(edit self, seconds: F64, rivals: [Rival], ahead: F64) {
+  if @ghosts.size != rivals.size { @ghosts = rivals.map(rival => Ghost(rival)) }
+  for i, rival in rivals { @ghosts[i].follow(rival, ahead, easing(limb_rate, seconds)) }
 }
 
 pub fn Scene.show_stroke(edit self, stroke: Stroke) {
@@ -152,7 +165,7 @@ pub fn Scene.draw(self, pen: Pen, screen: Screen, flight: Flight) {
   draw_backdrop(pen, screen, @camera, @hour, @clock, @seed)
   scale = @camera.scale(screen)
   placed(pen, @camera.to_screen(Vector {}, screen), 0.0, at(scale, -scale), () => {
-    @draw_canyon(pen, @camera.bounds(screen), flight)
+    @draw_canyon(pen, screen, flight)
   })
 
   if @veil > 0.0 {
@@ -161,8 +174,8 @@ pub fn Scene.draw(self, pen: Pen, screen: Screen, flight: Flight) {
   }
 }
 
-fn Scene.draw_canyon(self, pen: Pen, bounds: Bounds, flight: Flight) {
-  (light, layout) = (Light.at(@hour), flight.layout)
+fn Scene.draw_canyon(self, pen: Pen, screen: Screen, flight: Flight) {
+  (bounds, light, layout) = (@camera.bounds(screen), Light.at(@hour), flight.layout)
   for x in layout.thermals.filter(x => bounds.is_near(x, 150.0)) { draw_thermal(pen, x, @clock) }
   for rock in flight.rocks { draw_rock(pen, rock, bounds, light) }
   for ledge in layout.perches() { draw_ledge(pen, ledge, bounds, light) }
@@ -172,6 +185,8 @@ fn Scene.draw_canyon(self, pen: Pen, bounds: Bounds, flight: Flight) {
     draw_mother(pen, @bed, @body.position, not @is_asleep(), @clock)
   }
 
+  // The rivals go behind the chick, and behind all that it steers by.
+  if @ghost_opacity > 0.0 { @draw_rivals(pen, screen, layout) }
   if @is_flying { @draw_markers(pen, bounds, flight) }
   @draw_chick(pen)
   if @is_asleep() { draw_snores(pen, @bed + at(25.0, 40.0), @clock) }
@@ -181,6 +196,12 @@ fn Scene.draw_canyon(self, pen: Pen, bounds: Bounds, flight: Flight) {
   }
 
   draw_river(pen, bounds, light, @clock)
+}
+
+// Their tags keep below the readout at the top, and below any hint under that.
+fn Scene.draw_rivals(self, pen: Pen, screen: Screen, layout: Layout) {
+  top = if layout.hint_at(@body.position.x).is_empty() { 54.0 } else { 110.0 }
+  draw_ghosts(pen, @ghosts, @camera, screen, top, @clock, @ghost_opacity)
 }
 
 fn Scene.draw_markers(self, pen: Pen, bounds: Bounds, flight: Flight) {

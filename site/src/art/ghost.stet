@@ -1,0 +1,130 @@
+// A rival as it's seen: a pale chick with a name tag, which points to it when it's out of sight.
+import browser
+import ../rules/body { Body }
+import ../rules/growth { Build }
+import ../rules/rival { Rival }
+import ../rules/vector { Vector }
+import ./camera { Camera, Screen }
+import ./griffin { Griffin, draw_griffin }
+import ./pen { Pen, at, line, placed, polygon }
+import ./pose { Pose, standing }
+
+const tag_color = "#46324c"
+
+// These are in pixels. The readouts take up the foot of the screen, and some of its top.
+const tag_size = at(68.0, 20.0)
+const arrow_length = 11.0
+const readouts_at_foot = 62.0
+
+pub type Ghost { name: Text, body: Body, build: Build, pose: Pose = standing }
+
+pub fn Ghost.new(rival: Rival) -> Ghost {
+  chick = rival.replay.flight.chick
+  Ghost { name: rival.name, body: chick.body, build: chick.build }
+}
+
+// `ahead` is the time since the last tick, and `share` is how far its limbs move toward their pose.
+pub fn Ghost.follow(edit self, rival: Rival, ahead: F64, share: F64) {
+  flight = rival.replay.flight
+  @body = flight.chick.body
+  if not rival.has_arrived() { @body.position += @body.velocity * ahead }
+  @pose += (Pose.of(flight) - @pose) * share
+}
+
+// `middle` is in pixels, and `arrow` is the way to a ghost that's out of sight.
+data Tag { middle: Vector, arrow: Vector? }
+
+// A tag floats over its ghost, but stays on the screen and below the `top` pixels.
+fn Ghost.tag(self, camera: Camera, screen: Screen, top: F64) -> Tag {
+  place = camera.to_screen(@body.position, screen)
+  is_in_sight = 0.0 <= place.x <= screen.width and top <= place.y <= screen.height
+  wing_tip = (20.0 + 66.0 * @build.eagle) * camera.scale(screen)
+  y = if is_in_sight { place.y - wing_tip - tag_size.y / 2.0 } else { place.y }
+  margin = tag_size / 2.0 + arrow_length + 3.0
+  middle = at(
+    max(min(place.x, screen.width - margin.x), margin.x),
+    max(min(y, screen.height - readouts_at_foot - margin.y), top + margin.y),
+  )
+
+  Tag { middle, arrow: if is_in_sight { none } else { (place - middle).direction() } }
+}
+
+// A tag that would cover the one before it goes above that, or below if there's no room.
+fn tags(ghosts: [Ghost], camera: Camera, screen: Screen, top: F64) -> List<Tag> {
+  row = tag_size.y + 4.0
+  var placed_tags = List<Tag>()
+  for ghost in ghosts {
+    var tag = ghost.tag(camera, screen, top)
+    if placed_tags.last() is some(other) {
+      gap = tag.middle - other.middle
+      if gap.x.abs() < tag_size.x and gap.y.abs() < row {
+        is_above = gap.y <= 0.0 and other.middle.y - row > top + tag_size.y
+        tag.middle.y = other.middle.y + (if is_above { -row } else { row })
+      }
+    }
+
+    placed_tags.push(tag)
+  }
+
+  placed_tags
+}
+
+// The pen is in the canyon's units. `top` is how many pixels are hidden at the top of the screen.
+pub fn draw_ghosts(
+  pen: Pen,
+  ghosts: [Ghost],
+  camera: Camera,
+  screen: Screen,
+  top: F64,
+  clock: F64,
+  opacity: F64,
+) {
+  (bounds, pixel) = (camera.bounds(screen), 1.0 / camera.scale(screen))
+  for ghost in ghosts {
+    if bounds.is_near(ghost.body.position.x, 200.0) { ghost.draw(pen, clock, opacity) }
+  }
+
+  placed(pen, at(bounds.left, bounds.top), 0.0, at(pixel, -pixel), () => {
+    pen.global_alpha = opacity
+    for i, tag in tags(ghosts, camera, screen, top) { tag.draw(pen, ghosts[i].name) }
+  })
+}
+
+fn Ghost.draw(self, pen: Pen, clock: F64, opacity: F64) {
+  chick = Griffin {
+    pose: @pose,
+    build: @build,
+    head: 1.15,
+    nod: -0.6 * @body.pitch,
+    is_awake: true,
+    clock,
+  }
+
+  placed(pen, @body.position, @body.pitch, at(1.0, 1.0), () => {
+    pen.global_alpha = 0.4 * opacity
+    draw_griffin(pen, chick)
+
+    // A second coat, which can only lighten, bleaches the colors and leaves the dark outline.
+    pen.global_composite_operation = :screen
+    pen.global_alpha = 0.6 * opacity
+    draw_griffin(pen, chick)
+  })
+}
+
+fn Tag.draw(self, pen: Pen, name: Str) {
+  half = tag_size / 2.0
+  if @arrow is some(way) {
+    // The arrow stands where a line toward the ghost leaves the tag.
+    foot = @middle + way * (1.0 + 1.0 / max(way.x.abs() / half.x, way.y.abs() / half.y))
+    side = way.perpendicular() * 8.0
+    polygon(pen, [foot + side, foot + way * arrow_length, foot - side], tag_color)
+  }
+
+  along = at(half.x - half.y, 0.0)
+  line(pen, [@middle - along, @middle + along], tag_size.y, tag_color)
+  pen.font = "600 12px system-ui, sans-serif"
+  pen.text_align = :center
+  pen.text_baseline = :middle
+  pen.fill_style = "#fff6e6"
+  pen.fill_text(name, @middle.x, @middle.y + 0.5, max_width: tag_size.x - 10.0)
+}
