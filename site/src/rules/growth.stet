@@ -30,6 +30,7 @@ pub fn divide(work: Halves) -> Halves {
 
 // How strong each half is, where a hatchling's is 1.
 pub data Build { eagle: F64 = 1.0, lion: F64 = 1.0 }
+pub Build is Json
 
 pub fn Build.after(growth: Halves) -> Build {
   // Each half's strength comes from its own growth, and no number of nights takes it past 220%.

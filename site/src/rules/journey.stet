@@ -64,6 +64,22 @@ pub fn Journey.growth(self) -> Halves {
 
 pub fn Journey.build(self) -> Build { Build.after(@growth()) }
 
+// A day that finished its stretch, and the strength that flew it.
+pub data Arrival { stretch: Stretch, day: Day, build: Build }
+
+pub fn Journey.arrivals(self) -> List<Arrival> {
+  claim every arrival in result { arrival.day.has_arrived and @days.has(arrival.day) }
+
+  var arrivals = List<Arrival>()
+  for i, day in @days {
+    if not day.has_arrived { continue }
+    stretch = Stretch.all.get(arrivals.size) else break
+    arrivals.push(Arrival { stretch, day, build: Journey { days: @days[..i] }.build() })
+  }
+
+  arrivals
+}
+
 pub fn Journey.sleep(edit self, day: Day) {
   claim @days == old @days + [day]
   claim @growth().eagle == old @growth().eagle + divide(day.work).eagle

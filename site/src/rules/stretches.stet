@@ -1,5 +1,6 @@
 // The seven stretches of canyon between the nest and the eyrie. A hatchling's bound is about 600
 // long, a glide sinks about 1 in 3, and a full breath climbs about 500.
+import json { Json }
 import ./canyon { Hint, Layout, Ledge }
 import ./vector { Vector }
 
@@ -13,6 +14,8 @@ pub table Stretch | par: Int | title: Str          | blurb: Str {
   veils           | 29       | "Veil Falls"        | "Falling water is heavy. Come at it high, or come at it fast."
   eyrie           | 34       | "The Eyrie"         | "Home is at the top of the last cliff. This will take both of you."
 }
+
+pub Stretch is Json
 
 pub const feathers_in_canyon = Stretch.all.sum(stretch => stretch.layout().feathers.size)
 
