@@ -91,6 +91,8 @@ h1, p, dl, dd { margin: 0 }
   font-weight: 600;
 }
 
+.facts .triumph { background: var(--lion); color: #33202b }
+
 .controls { display: grid; gap: 0.7rem }
 .controls div { display: grid; grid-template-columns: 5rem 1fr; align-items: baseline }
 .controls dt { color: inherit; font-size: 1.05rem; font-weight: 700 }

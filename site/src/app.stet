@@ -8,6 +8,7 @@ import ./game
 import ./home { Home }
 import ./hud { Hud }
 import ./night { Night }
+import ./record_book
 import ./rules/chick { Chick }
 import ./rules/flight { Flight }
 import ./rules/journey { Day, Journey }
@@ -26,7 +27,7 @@ claim never uses Journey.sleep except [game.fall_asleep]
 claim before game.hatch(_) { dialog.confirm returned true }
 
 // Nothing overwrites a saved journey but the one function that checks whose it is.
-claim never uses Storage.set except [game.save, sound.toggle]
+claim never uses Storage.set except [game.save, sound.toggle, record_book.count_flight, record_book.count_days]
 claim never uses game.save except [game.fall_asleep, game.hatch]
 
 // Nothing lights up a rock but the one function that's proved to light the right one.

@@ -2,6 +2,7 @@
 import widgets/dialog
 import ./game
 import ./night { percent }
+import ./record_book
 import ./rules/stretches { Stretch }
 
 pub view Title() {
@@ -11,6 +12,7 @@ pub view Title() {
       "You have an eagle's wings, a lion's hindquarters and no agreement between them."
     </p>
     <Controls/>
+    if record_book.all.get(game.stretch) is not none { <ul class="facts"><BestTime/></ul> }
     <p class="prompt">"Hold " <kbd>"Space"</kbd> " or the screen to fly"</p>
   </section>
 }
@@ -30,9 +32,16 @@ pub view Morning() {
       <li class="eagle">"Wings {percent(build.eagle)}"</li>
       <li class="lion">"Legs {percent(build.lion)}"</li>
       <li>"Your mother took {game.stretch.par} s"</li>
+      <BestTime/>
     </ul>
     <p class="prompt">"Hold " <kbd>"Space"</kbd> " or the screen to fly"</p>
   </section>
+}
+
+view BestTime() {
+  if record_book.all.get(game.stretch) is some(record) {
+    <li>"Your best is {record.best.seconds().to_fixed(1)} s"</li>
+  }
 }
 
 view Controls() {
@@ -72,7 +81,7 @@ pub action ask_to_hatch() {
   seen = game.journey
   is_sure = await dialog.confirm(
     "Hatch a new chick?",
-    detail: "This chick's journey and growth will be forgotten.",
+    detail: "This chick's journey and growth will be forgotten. Your records will be kept.",
     accept: "Hatch",
     decline: "Keep this one",
     is_destructive: true,

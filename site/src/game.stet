@@ -2,6 +2,7 @@
 import storage
 import ./art/camera { Screen }
 import ./art/scene { Scene }
+import ./record_book
 import ./rules/flight { Button, Flight, Happening, Stroke, tick }
 import ./rules/growth { Build }
 import ./rules/journey { Day, Journey }
@@ -27,6 +28,9 @@ pub var phase = Phase.morning
 // They line up at the first press.
 pub var rivals: List<Rival> = []
 
+// The ticks of the best that the latest flight found when it arrived, or none after a sunset.
+pub var earlier_best: Size? = none
+
 // Time that has passed but doesn't yet make up a whole tick.
 var spare_seconds = 0.0
 
@@ -50,6 +54,9 @@ task open_the_saved_day { wake() }
 // Begins the journey's next day, or shows the ending if the chick is home.
 pub fn wake() {
   fall_asleep.stop()
+
+  // The journey may have been saved before there were records.
+  record_book.count_days(@journey)
   @day_number = @journey.today()
   @stretch = @journey.stretch() else :eyrie
   @flight = Flight(@stretch.layout(), @journey.build())
@@ -74,7 +81,7 @@ pub fn press(button: Button) {
   claim Flight.press.calls.size == if old @can_fly { 1 } else { 0 }
 
   if not @can_fly { return }
-  if @phase == :morning { @rivals = line_up(@stretch) }
+  if @phase == :morning { @rivals = line_up(@stretch, record_book.all) }
   @phase = :flying
   show_stroke(@flight.press(button))
 }
@@ -146,8 +153,15 @@ fn fly(seconds: F64) {
 
   @scene.show_rivals(seconds, @rivals, @spare_seconds)
   @scene.show_flight(seconds, screen(), @flight, @spare_seconds)
-  if @flight.outcome() is not none { fall_asleep() }
+  if @flight.outcome() is none { return }
+
+  // An arrival counts even if the day turns out to have been flown in another tab too.
+  has_arrived = @flight.outcome() == :arrived
+  @earlier_best = if has_arrived { record_book.count_flight(@stretch, @flight) } else { none }
+  fall_asleep()
 }
+
+pub fn is_new_best() -> Bool { @earlier_best is some(ticks) and @flight.ticks < ticks }
 
 // A rival that the player has beaten flies on while it fades.
 fn let_rivals_finish(seconds: F64) {

@@ -53,3 +53,11 @@ pub fn count_frames(tab: BrowserTab) {
 }
 
 pub fn pass_frames(count: Int) { wait(125ms * count) }
+
+pub fn facts(tab: BrowserTab) -> List<Text> { tab.texts(css(".facts li")) }
+
+// Saved records in which The First Hop has a best with no flight to show.
+pub fn first_hop_record(ticks: Int, feathers: Int) -> Text {
+  best = json.fill(`{"ticks": ?, "build": {"eagle": 1.0, "lion": 1.0}}`, ticks)
+  `{"stretches": [["first_hop", {"best": ` + best + `, "feathers": ` + "{feathers}" + `}]]}`
+}

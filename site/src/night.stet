@@ -22,6 +22,7 @@ pub view Night() {
       <li>
         "{day.seconds().to_fixed(1)} s" if day.has_arrived { " (she took {game.stretch.par})" }
       </li>
+      if game.is_new_best() { <li class="triumph">"New best!"</li> }
       <li>"{day.feathers} of {game.flight.layout.feathers.size} feathers"</li>
       <li>{Int(day.dunkings).with_noun("splash", "splashes")}</li>
     </ul>

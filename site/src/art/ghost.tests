@@ -1,3 +1,4 @@
+import ../rules/records { Records }
 import ../rules/rival { line_up }
 
 // This shows 1,000 by 500 of the canyon, at a pixel to the unit.
@@ -35,7 +36,7 @@ test "two tags are both on the screen, and neither covers the other" (
 }
 
 test "a ghost's wings and legs show its own strokes, and it holds still once it has arrived" {
-  var rival = copy line_up(:first_hop)[0]
+  var rival = copy line_up(:first_hop, Records())[0]
   var ghost = Ghost(rival)
   rival.replay.step()
   ghost.follow(rival, 0.0, 1.0)

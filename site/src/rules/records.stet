@@ -1,6 +1,6 @@
 // The best that has been flown down each stretch, by this chick or any before it.
 import json { Json }
-import ./flight { Flight }
+import ./flight { Flight, tick }
 import ./growth { Build }
 import ./journey { Journey }
 import ./replay { Cue }
@@ -11,6 +11,8 @@ pub data Best { ticks: Size, build: Build, cues: List<Cue>? = none }
   where 1.0 <= build.eagle <= 2.21 and 1.0 <= build.lion <= 2.21
 
 pub Best is Json
+
+pub fn Best.seconds(self) -> F64 { F64(@ticks) * tick }
 
 // The most feathers needn't have been caught on the quickest flight.
 pub data Record { best: Best, feathers: Size }

@@ -1,13 +1,17 @@
 // The chicks that fly with the player.
 import ./flight { Flight }
 import ./mother { mothers_flight }
+import ./records { Records }
 import ./replay { Replay }
 import ./stretches { Stretch }
 
 pub data Rival { key name: Text, replay: Replay }
 
-pub fn line_up(stretch: Stretch) -> List<Rival> {
-  [Rival { name: "Mother", replay: mothers_flight(stretch) }]
+pub fn line_up(stretch: Stretch, records: Records) -> List<Rival> {
+  mother = Rival { name: "Mother", replay: mothers_flight(stretch) }
+  best = records.get(stretch)?.best else return [mother]
+  cues = best.cues else return [mother]
+  [mother, Rival { name: "Your best", replay: Replay(stretch.layout(), best.build, cues) }]
 }
 
 pub fn Rival.has_arrived(self) -> Bool { @replay.flight.outcome() == :arrived }
