@@ -111,6 +111,8 @@ h1, p, dl, dd { margin: 0 }
 
 .prompt kbd { border: 0; background: #33202b; color: var(--cream); font: inherit; padding: 0.1em 0.5em }
 
+.pair { display: grid; grid-template-columns: 2fr 3fr; gap: 0.5rem }
+
 .sheet footer { display: flex; flex-wrap: wrap; gap: 0.5rem; justify-content: center }
 .sheet footer button { color: var(--faint); text-decoration: underline }
 
@@ -141,6 +143,9 @@ h1, p, dl, dd { margin: 0 }
   :root { font-size: 14px }
   .sheet { gap: 0.75rem; padding: 1.25rem }
   .sheet h1 { font-size: 1.8rem }
+
+  /* Someone who has a best time has read the title's blurb, so it makes room for that. */
+  .familiar { display: none }
 }
 
 @media (max-height: 460px) and (orientation: landscape) {

@@ -8,6 +8,7 @@ import ./game
 import ./home { Home }
 import ./hud { Hud }
 import ./night { Night }
+import ./race_list { RaceList }
 import ./record_book
 import ./rules/chick { Chick }
 import ./rules/flight { Flight }
@@ -27,7 +28,13 @@ claim never uses Journey.sleep except [game.fall_asleep]
 claim before game.hatch(_) { dialog.confirm returned true }
 
 // Nothing overwrites a saved journey but the one function that checks whose it is.
-claim never uses Storage.set except [game.save, sound.toggle, record_book.count_flight, record_book.count_days]
+claim never uses Storage.set except [
+  game.save,
+  sound.toggle,
+  record_book.count_flight,
+  record_book.count_days,
+]
+
 claim never uses game.save except [game.fall_asleep, game.hatch]
 
 // Nothing lights up a rock but the one function that's proved to light the right one.
@@ -40,11 +47,12 @@ fn key_down(event: KeyEvent) {
   if event.meta { game.pause() }
   if event.ctrl or event.meta or event.alt { return }
   if event.key is "Escape" | "p" | "P" { game.pause() }
+  if event.key == "Escape" { game.close_races() }
   if event.key is "m" | "M" and not event.repeat { sound.toggle() }
   if not is_flight_key(event) { return }
 
   // Only the cards that wait for a button leave a fresh press to the one that has the focus.
-  if game.phase is not :night | :home or event.repeat { event.prevent_default() }
+  if game.phase is not :night | :home | :races or event.repeat { event.prevent_default() }
   if not event.repeat { game.press(:key(event.code)) }
 }
 
@@ -57,6 +65,7 @@ view Page() {
       :paused => <cards.Paused/>
       :night => <Night/>
       :home => <Home/>
+      :races => <RaceList/>
       :flying | :dusk => {}
     }
     <Tools/>

@@ -1,5 +1,5 @@
 import test_tabs { BrowserTab, css, open_blank_tab, open_tab, wait }
-import ./helpers { canvas, day, open_after, strokes, work }
+import ./helpers { canvas, day, open_after, saved, small_screens, strokes, work }
 
 with test_tabs
 
@@ -162,17 +162,20 @@ test "the title and the flight's readouts fit a phone, upright or on its side" {
 // Presses go through these cards to the canvas, so they can't be scrolled.
 test "a card that waits for a press is never cut off, even on the smallest phones" {
   set_time_limit(120s)
-  tab = open_after(List.filled(each(0..7), day(1, 1)))
+
+  // A whole journey in the records gives each morning a best time to show too.
+  days = each(0..7)
+  has_best = days > 0 or each(false, true)
+  tab = open_after(List.filled(if has_best { 7 } else { 0 }, day(1, 1)))
+  tab.store(:local, "journey", saved(List.filled(days, day(1, 1))))
+  wait(1s)
   for is_paused in [false, true] {
     if is_paused {
       tab.press("space")
       tab.press("p")
     }
 
-    for (width, height) in [
-      (568, 260), (568, 320), (568, 351), (640, 280), (667, 320), (320, 450), (320, 568),
-      (320, 601), (360, 560),
-    ] {
+    for (width, height) in small_screens {
       tab.resize(width, height)
       (card, last) =
         (tab.bounding_box(css(".sheet")), tab.bounding_box(css(".sheet > :last-child")))

@@ -6,13 +6,15 @@ import ./record_book
 import ./rules/stretches { Stretch }
 
 pub view Title() {
+  has_best = record_book.all.get(game.stretch) is not none
+
   <section class="sheet see-through">
     <h1><span class="eagle">"Half Eagle,"</span>" "<span class="lion">"Half Lion"</span></h1>
-    <p class="blurb">
+    <p class="blurb" class.familiar={has_best}>
       "You have an eagle's wings, a lion's hindquarters and no agreement between them."
     </p>
     <Controls/>
-    if record_book.all.get(game.stretch) is not none { <ul class="facts"><BestTime/></ul> }
+    if has_best { <ul class="facts"><BestTime/></ul> }
     <p class="prompt">"Hold " <kbd>"Space"</kbd> " or the screen to fly"</p>
   </section>
 }
@@ -35,6 +37,9 @@ pub view Morning() {
       <BestTime/>
     </ul>
     <p class="prompt">"Hold " <kbd>"Space"</kbd> " or the screen to fly"</p>
+    if game.journey.has_finished(:first_hop) {
+      <Choices><button class="ghost" on.click={game.open_races()}>"Races"</button></Choices>
+    }
   </section>
 }
 
@@ -61,18 +66,24 @@ pub view Paused() {
     <h1>"Paused"</h1>
     <Controls/>
     <p class="prompt">"Hold " <kbd>"Space"</kbd> " or the screen to fly on"</p>
-    // Space on one of these buttons presses it, and doesn't flap, so a click mustn't leave the
-    // focus there.
-    <footer
-      on.keydown={if event.code == "Space" { event.stop_propagation() }}
-      on.mousedown={event.prevent_default()}
-    >
+    <Choices>
       <button class="ghost" on.click={game.wake()}>"Start the day again"</button>
       if game.day_number > 1 {
         <button class="ghost" on.click={ask_to_hatch()}>"Hatch a new chick"</button>
       }
-    </footer>
+    </Choices>
   </section>
+}
+
+// Space on one of these buttons presses it, and doesn't flap, so a click mustn't leave the focus
+// there.
+view Choices(children: view()) {
+  <footer
+    on.keydown={if event.code == "Space" { event.stop_propagation() }}
+    on.mousedown={event.prevent_default()}
+  >
+    children()
+  </footer>
 }
 
 pub action ask_to_hatch() {

@@ -23,4 +23,11 @@ pub fn fly(tab: BrowserTab, plan: Plan, from: Int = 0, until: Int? = none) {
 }
 
 // The First Hop, for a hatchling. It catches 13 feathers.
-pub const hatchling_in_29 = Plan { frames: 290, beats: [0, 3, 4, 60, 61, 78, 79, 97, 98, 118, 120, 133, 135, 141, 142, 158, 159, 161, 162, 163, 164, 170, 171, 173, 174, 186, 187, 195, 197, 199, 201, 203, 204, 206, 208, 210, 212, 214, 216, 234, 236, 240, 242, 248, 250, 263, 264, 271, 272, 289] }
+pub const hatchling_in_29 = Plan {
+  frames: 290,
+  beats: [
+    0, 3, 4, 60, 61, 78, 79, 97, 98, 118, 120, 133, 135, 141, 142, 158, 159, 161, 162, 163, 164,
+    170, 171, 173, 174, 186, 187, 195, 197, 199, 201, 203, 204, 206, 208, 210, 212, 214, 216, 234,
+    236, 240, 242, 248, 250, 263, 264, 271, 272, 289,
+  ],
+}

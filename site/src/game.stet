@@ -13,7 +13,7 @@ import ./sound
 // Dusk is long enough for the player to stop pressing before the night's button appears.
 const dusk_length = 2s
 
-pub type Phase = morning | flying | paused | dusk | night | home
+pub type Phase = morning | flying | paused | dusk | night | home | races
 
 live saved = storage.slot("journey", Journey(), on.outside_change: wake())
 pub live journey = @saved.value
@@ -63,8 +63,18 @@ pub fn wake() {
   @scene = Scene(@flight, screen(), Int(@stretch))
   @rivals = []
   @spare_seconds = 0.0
-  @phase = if @journey.stretch() is none { :home } else { :morning }
+  @phase = journeys_card()
   if @phase == :home { @scene.go_home(@flight.layout, screen()) }
+}
+
+fn journeys_card() -> Phase {
+  if @journey.stretch() is none { :home } else { :morning }
+}
+
+pub fn open_races() { @phase = :races }
+
+pub fn close_races() {
+  if @phase == :races { @phase = journeys_card() }
 }
 
 // Returns false, and saves nothing, if another tab has changed the journey since it was `seen`.
@@ -133,7 +143,7 @@ task pause_when_away {
 
 pub fn advance(seconds: F64) {
   match @phase {
-    :morning | :home => @scene.show_still(seconds, screen())
+    :morning | :home | :races => @scene.show_still(seconds, screen())
     :flying => fly(seconds)
     :paused => return
     :dusk | :night => {

@@ -61,3 +61,28 @@ pub fn first_hop_record(ticks: Int, feathers: Int) -> Text {
   best = json.fill(`{"ticks": ?, "build": {"eagle": 1.0, "lion": 1.0}}`, ticks)
   `{"stretches": [["first_hop", {"best": ` + best + `, "feathers": ` + "{feathers}" + `}]]}`
 }
+
+// Three days from before there were records, which leave wings of 122% and legs of 112%.
+pub const old_save: List<Day> = [
+  day(1, 1),
+  Day { ..day(1, 0, has_arrived: false), ticks: 75 * 120, feathers: 17 },
+  Day { ..day(1, 1), ticks: 24 * 120, feathers: 9 },
+]
+
+pub const small_screens: List<(Int, Int)> = [
+  (568, 260), (568, 320), (568, 351), (640, 280), (667, 320), (320, 450), (320, 568),
+  (320, 601), (360, 560),
+]
+
+pub fn race_rows(tab: BrowserTab) -> List<Text> { tab.texts(css(".races tbody tr")) }
+pub fn marks(tab: BrowserTab) -> Int { tab.count(css("[aria-label='Beats her time']")) }
+
+// Presses Tab until the target has the focus, and then Space.
+pub fn choose_by_keys(tab: BrowserTab, target: Str) {
+  for _ in 0..12 {
+    if not tab.is_focused(target) { tab.press("tab") }
+  }
+
+  expect tab.is_focused(target)
+  tab.press("space")
+}

@@ -32,6 +32,9 @@ pub view Home() {
         </li>
       }
     </ol>
-    <button class="prompt" on.click={cards.ask_to_hatch()}>"Hatch a new chick"</button>
+    <div class="pair">
+      <button class="prompt" on.click={game.open_races()}>"Races"</button>
+      <button class="prompt" on.click={cards.ask_to_hatch()}>"Hatch a new chick"</button>
+    </div>
   </section>
 }

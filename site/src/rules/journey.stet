@@ -25,7 +25,7 @@ pub fn Day.of(flight: Flight) -> Day {
 pub fn Day.seconds(self) -> F64 { F64(@ticks) * tick }
 
 pub fn Day.beats_par(self, stretch: Stretch) -> Bool {
-  @has_arrived and @seconds() < F64(stretch.par)
+  @has_arrived and stretch.is_beaten_in(@ticks)
 }
 
 pub type Journey { pub readonly days: List<Day> = [] }
@@ -37,6 +37,8 @@ pub fn Journey.new() -> Journey { Journey {} }
 pub fn Journey.today(self) -> Int { @days.size + 1 }
 
 pub fn Journey.stretches_done(self) -> Size { @days.count(day => day.has_arrived) }
+
+pub fn Journey.has_finished(self, stretch: Stretch) -> Bool { Int(stretch) < @stretches_done() }
 
 // The stretch to fly next, or none once the chick is home. One that wasn't finished comes again.
 pub fn Journey.stretch(self) -> Stretch? { Stretch.all.get(@stretches_done()) }
@@ -74,7 +76,7 @@ pub fn Journey.arrivals(self) -> List<Arrival> {
   for i, day in @days {
     if not day.has_arrived { continue }
     stretch = Stretch.all.get(arrivals.size) else break
-    arrivals.push(Arrival { stretch, day, build: Journey { days: @days[..i] }.build() })
+    arrivals.push(Arrival { stretch, day, build: Journey { days: copy @days[..i] }.build() })
   }
 
   arrivals

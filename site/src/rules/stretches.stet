@@ -2,6 +2,7 @@
 // long, a glide sinks about 1 in 3, and a full breath climbs about 500.
 import json { Json }
 import ./canyon { Hint, Layout, Ledge }
+import ./flight { ticks_per_second }
 import ./vector { Vector }
 
 // `par` is how many seconds the mother takes, which is a time to beat.
@@ -18,6 +19,11 @@ pub table Stretch | par: Int | title: Str          | blurb: Str {
 pub Stretch is Json
 
 pub const feathers_in_canyon = Stretch.all.sum(stretch => stretch.layout().feathers.size)
+
+pub fn Stretch.par_ticks(self) -> Int { @par * ticks_per_second }
+
+// Only a time under the mother's beats it.
+pub fn Stretch.is_beaten_in(self, ticks: Int) -> Bool { ticks < @par_ticks() }
 
 pub fn Stretch.layout(self) -> Layout {
   match self {
