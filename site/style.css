@@ -112,6 +112,7 @@ h1, p, dl, dd { margin: 0 }
 .prompt kbd { border: 0; background: #33202b; color: var(--cream); font: inherit; padding: 0.1em 0.5em }
 
 .pair { display: grid; grid-template-columns: 2fr 3fr; gap: 0.5rem }
+.pair .prompt { padding-inline: 0.4rem; white-space: normal }
 
 .sheet footer { display: flex; flex-wrap: wrap; gap: 0.5rem; justify-content: center }
 .sheet footer button { color: var(--faint); text-decoration: underline }

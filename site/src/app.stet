@@ -8,6 +8,7 @@ import ./game
 import ./home { Home }
 import ./hud { Hud }
 import ./night { Night }
+import ./race_cards
 import ./race_list { RaceList }
 import ./record_book
 import ./rules/chick { Chick }
@@ -52,20 +53,25 @@ fn key_down(event: KeyEvent) {
   if not is_flight_key(event) { return }
 
   // Only the cards that wait for a button leave a fresh press to the one that has the focus.
-  if game.phase is not :night | :home | :races or event.repeat { event.prevent_default() }
+  if game.phase is not :night | :home | :races | :finished or event.repeat {
+    event.prevent_default()
+  }
+
   if not event.repeat { game.press(:key(event.code)) }
 }
 
 view Page() {
   <main class="dark" on.keydown={key_down(event)} on.keyup={game.release(:key(event.code))}>
     <Stage/>
-    if game.phase is :flying | :paused { <Hud/> }
+    if game.phase is :ready | :flying | :paused { <Hud/> }
     match game.phase {
       :morning => if game.day_number == 1 { <cards.Title/> } else { <cards.Morning/> }
       :paused => <cards.Paused/>
       :night => <Night/>
       :home => <Home/>
       :races => <RaceList/>
+      :ready => <race_cards.Ready/>
+      :finished => <race_cards.Finish/>
       :flying | :dusk => {}
     }
     <Tools/>

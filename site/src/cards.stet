@@ -20,8 +20,6 @@ pub view Title() {
 }
 
 pub view Morning() {
-  build = game.flight.chick.build
-
   <section class="sheet see-through">
     <hgroup>
       <p class="eyebrow">
@@ -30,17 +28,24 @@ pub view Morning() {
       <h1>{game.stretch.title}</h1>
     </hgroup>
     <p class="blurb">{game.stretch.blurb}</p>
-    <ul class="facts">
-      <li class="eagle">"Wings {percent(build.eagle)}"</li>
-      <li class="lion">"Legs {percent(build.lion)}"</li>
-      <li>"Your mother took {game.stretch.par} s"</li>
-      <BestTime/>
-    </ul>
+    <Prospects/>
     <p class="prompt">"Hold " <kbd>"Space"</kbd> " or the screen to fly"</p>
     if game.journey.has_finished(:first_hop) {
       <Choices><button class="ghost" on.click={game.open_races()}>"Races"</button></Choices>
     }
   </section>
+}
+
+// The chick's strength, and the times that it's up against.
+pub view Prospects() {
+  build = game.flight.chick.build
+
+  <ul class="facts">
+    <li class="eagle">"Wings {percent(build.eagle)}"</li>
+    <li class="lion">"Legs {percent(build.lion)}"</li>
+    <li>"Your mother took {game.stretch.par} s"</li>
+    <BestTime/>
+  </ul>
 }
 
 view BestTime() {
@@ -63,13 +68,20 @@ view Controls() {
 
 pub view Paused() {
   <section class="sheet see-through">
-    <h1>"Paused"</h1>
+    <h1>
+      if game.is_race { "Race paused" } else { "Paused" }
+    </h1>
     <Controls/>
     <p class="prompt">"Hold " <kbd>"Space"</kbd> " or the screen to fly on"</p>
     <Choices>
-      <button class="ghost" on.click={game.wake()}>"Start the day again"</button>
-      if game.day_number > 1 {
-        <button class="ghost" on.click={ask_to_hatch()}>"Hatch a new chick"</button>
+      if game.is_race {
+        <button class="ghost" on.click={game.start_race(game.stretch)}>"Race again"</button>
+        <button class="ghost" on.click={game.open_races()}>"Back to the races"</button>
+      } else {
+        <button class="ghost" on.click={game.wake()}>"Start the day again"</button>
+        if game.day_number > 1 {
+          <button class="ghost" on.click={ask_to_hatch()}>"Hatch a new chick"</button>
+        }
       }
     </Choices>
   </section>
@@ -77,7 +89,7 @@ pub view Paused() {
 
 // Space on one of these buttons presses it, and doesn't flap, so a click mustn't leave the focus
 // there.
-view Choices(children: view()) {
+pub view Choices(children: view()) {
   <footer
     on.keydown={if event.code == "Space" { event.stop_propagation() }}
     on.mousedown={event.prevent_default()}

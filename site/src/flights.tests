@@ -31,3 +31,48 @@ pub const hatchling_in_29 = Plan {
     236, 240, 242, 248, 250, 263, 264, 271, 272, 289,
   ],
 }
+
+// The First Hop, on wings of 122% and legs of 112%. Each is named for its seconds and its feathers.
+pub const in_24_with_3 = Plan {
+  frames: 240,
+  beats: [
+    0, 9, 10, 65, 66, 68, 70, 71, 72, 73, 75, 77, 78, 79, 80, 100, 101, 114, 115, 141, 142, 169,
+    170, 177, 179, 181, 183, 187, 188, 209, 210, 238,
+  ],
+}
+
+pub const in_25_with_15 = Plan {
+  frames: 250,
+  beats: [
+    0, 5, 6, 9, 11, 12, 13, 15, 16, 72, 73, 96, 97, 119, 120, 145, 146, 159, 161, 163, 165, 167,
+    169, 171, 173, 191, 193, 202, 203, 204, 206, 243, 245,
+  ],
+}
+
+pub const in_26_with_4 = Plan {
+  frames: 260,
+  beats: [
+    0, 2, 3, 8, 9, 10, 11, 14, 15, 19, 20, 81, 82, 99, 100, 102, 103, 105, 107, 108, 109, 110, 112,
+    113, 114, 117, 118, 124, 125, 187, 188, 196, 198, 200, 202, 205, 206, 232, 233,
+  ],
+}
+
+pub const in_28_with_12 = Plan {
+  frames: 280,
+  beats: [
+    0, 4, 6, 8, 10, 15, 16, 17, 18, 23, 24, 26, 27, 28, 29, 30, 31, 68, 69, 81, 82, 100, 102, 103,
+    104, 125, 126, 147, 149, 164, 165, 181, 182, 184, 186, 188, 190, 192, 194, 196, 198, 211, 213,
+    221, 223, 231, 233, 270, 271, 272, 273,
+  ],
+}
+
+pub const sunset_with_14 = Plan {
+  frames: 750,
+  beats: [
+    0, 8, 10, 12, 13, 14, 15, 17, 18, 23, 24, 73, 74, 97, 98, 120, 121, 146, 147, 162, 164, 166,
+    168, 170, 171, 182, 183, 225,
+  ],
+}
+
+// If the up arrow is held from frame 20 to frame 24 as well, this has a splash and 8 feathers.
+pub const with_a_splash = Plan { frames: 284, beats: [0, 6, 7, 9, 10, 12, 13, 38, 39, 57, 58, 61, 62, 75, 76, 82, 83, 97, 98, 100, 101, 103, 104, 105, 108, 109, 110, 111, 112, 117, 118, 121, 122, 131, 133, 134, 135, 150, 152, 161, 163, 168, 170, 172, 173, 175, 177, 179, 182, 184, 185, 187, 189, 190, 193, 195, 196, 200, 202, 205, 207, 213, 214, 217, 218, 220, 222, 224, 227, 229, 231, 233, 236, 238, 239, 252, 253, 269, 270, 271, 272] }

@@ -13,17 +13,21 @@ import ./sound
 // Dusk is long enough for the player to stop pressing before the night's button appears.
 const dusk_length = 2s
 
-pub type Phase = morning | flying | paused | dusk | night | home | races
+// A day runs from `morning` to `night`. A race is chosen in `races`, and runs from `ready` to
+// `finished`.
+pub type Phase = morning | flying | paused | dusk | night | home | races | ready | finished
 
 live saved = storage.slot("journey", Journey(), on.outside_change: wake())
 pub live journey = @saved.value
 
-// The number, stretch and flight of the day that's being shown, which last through its night.
+// The day's number, and the stretch and flight of the day or race that's being shown, which last
+// through its night or its card.
 pub var day_number = 1
 pub var stretch = Stretch.first_hop
 pub var flight = Flight(@stretch.layout(), @journey.build())
 pub var scene = Scene(@flight, screen(), 0)
 pub var phase = Phase.morning
+pub var is_race = false
 
 // They line up at the first press.
 pub var rivals: List<Rival> = []
@@ -34,15 +38,18 @@ pub var earlier_best: Size? = none
 // Time that has passed but doesn't yet make up a whole tick.
 var spare_seconds = 0.0
 
-pub live can_fly = @phase is :morning | :flying | :paused
+pub live can_fly = @phase is :morning | :ready | :flying | :paused
 
 // A button can't be left down while nobody is flying, or its kick would be lost.
-tested claim if @phase is :morning | :paused { @flight.held.is_empty() }
+tested claim if @phase is :morning | :ready | :paused { @flight.held.is_empty() }
 
 // The chick that's flying is the one that the saved nights have grown, on the day that comes next.
 tested claim if @can_fly {
   @flight.chick.build == Build.after(@journey.growth()) and @day_number == @journey.today()
 }
+
+// A race is only ever down a stretch that this chick has finished.
+tested claim if @is_race { @journey.has_finished(@stretch) }
 
 pub fn screen() -> Screen {
   (width, height) = Window.size()
@@ -58,20 +65,35 @@ pub fn wake() {
   // The journey may have been saved before there were records.
   record_book.count_days(@journey)
   @day_number = @journey.today()
-  @stretch = @journey.stretch() else :eyrie
-  @flight = Flight(@stretch.layout(), @journey.build())
-  @scene = Scene(@flight, screen(), Int(@stretch))
-  @rivals = []
-  @spare_seconds = 0.0
+  stand_at(@journey.stretch() else :eyrie)
+  @is_race = false
   @phase = journeys_card()
   if @phase == :home { @scene.go_home(@flight.layout, screen()) }
+}
+
+fn stand_at(start: Stretch) {
+  @stretch = start
+  @flight = Flight(start.layout(), @journey.build())
+  @scene = Scene(@flight, screen(), Int(start))
+  @rivals = []
+  @spare_seconds = 0.0
 }
 
 fn journeys_card() -> Phase {
   if @journey.stretch() is none { :home } else { :morning }
 }
 
-pub fn open_races() { @phase = :races }
+// The list is shown over the journey, so this leaves any race.
+pub fn open_races() {
+  if @is_race { wake() }
+  @phase = :races
+}
+
+pub fn start_race(chosen: Stretch) {
+  stand_at(chosen)
+  @is_race = true
+  @phase = :ready
+}
 
 pub fn close_races() {
   if @phase == :races { @phase = journeys_card() }
@@ -91,7 +113,7 @@ pub fn press(button: Button) {
   claim Flight.press.calls.size == if old @can_fly { 1 } else { 0 }
 
   if not @can_fly { return }
-  if @phase == :morning { @rivals = line_up(@stretch, record_book.all) }
+  if @phase is :morning | :ready { @rivals = line_up(@stretch, record_book.all) }
   @phase = :flying
   show_stroke(@flight.press(button))
 }
@@ -143,12 +165,16 @@ task pause_when_away {
 
 pub fn advance(seconds: F64) {
   match @phase {
-    :morning | :home | :races => @scene.show_still(seconds, screen())
+    :morning | :home | :races | :ready => @scene.show_still(seconds, screen())
     :flying => fly(seconds)
     :paused => return
     :dusk | :night => {
       let_rivals_finish(seconds)
       @scene.show_nightfall(seconds, screen(), @journey.build())
+    }
+    :finished => {
+      let_rivals_finish(seconds)
+      @scene.show_landing(seconds, screen())
     }
   }
 }
@@ -168,7 +194,20 @@ fn fly(seconds: F64) {
   // An arrival counts even if the day turns out to have been flown in another tab too.
   has_arrived = @flight.outcome() == :arrived
   @earlier_best = if has_arrived { record_book.count_flight(@stretch, @flight) } else { none }
-  fall_asleep()
+  if @is_race { finish_race() } else { fall_asleep() }
+}
+
+fn finish_race() {
+  @phase = :finished
+  show_outcome()
+}
+
+fn show_outcome() {
+  if @flight.outcome() == :arrived {
+    sound.play(:chirp)
+  } else {
+    @scene.carry_back(@flight.layout, screen())
+  }
 }
 
 pub fn is_new_best() -> Bool { @earlier_best is some(ticks) and @flight.ticks < ticks }
@@ -197,7 +236,7 @@ action fall_asleep() {
   }
 
   @phase = :dusk
-  if day.has_arrived { sound.play(:chirp) } else { @scene.carry_back(@flight.layout, screen()) }
+  show_outcome()
   await sleep(dusk_length)
   @phase = :night
 }

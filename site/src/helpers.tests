@@ -77,6 +77,11 @@ pub const small_screens: List<(Int, Int)> = [
 pub fn race_rows(tab: BrowserTab) -> List<Text> { tab.texts(css(".races tbody tr")) }
 pub fn marks(tab: BrowserTab) -> Int { tab.count(css("[aria-label='Beats her time']")) }
 
+pub fn start_race(tab: BrowserTab, stretch: Str) {
+  tab.click("Races")
+  tab.click(stretch)
+}
+
 // Presses Tab until the target has the focus, and then Space.
 pub fn choose_by_keys(tab: BrowserTab, target: Str) {
   for _ in 0..12 {

@@ -20,6 +20,7 @@
 .readout strong { font: 700 1.1rem var(--font-heading) }
 .readout progress { flex: 1; min-width: 2rem; background: rgb(255 255 255 / 0.2) }
 .readout p { display: flex; gap: 0.3rem; align-items: center; font-size: 1rem }
+.readout b { padding: 0 0.45em; border-radius: 8px; background: var(--lion); color: #33202b }
 .late { color: #ff9d8f; font-weight: 700 }
 
 .advice { position: absolute; inset: 4.1rem 0.6rem auto; display: grid; justify-items: center }
@@ -68,3 +69,4 @@
 .effort small { color: var(--faint) }
 
 @media (max-width: 600px) { .readout strong { display: none } }
+@media (max-width: 400px) { .racing { gap: 0.35rem; padding-inline: 0.5rem } }

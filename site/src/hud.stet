@@ -18,7 +18,8 @@ view Status() {
   live percent = (100.0 * game.flight.layout.progress(game.flight.chick.body.position.x)).floor()
   live daylight = (F64(daylight_seconds) - game.flight.seconds()).ceil()
 
-  <header class="readout see-through">
+  <header class="readout see-through" class.racing={game.is_race}>
+    if game.is_race { <b>"Race"</b> }
     <strong>{game.stretch.title}</strong>
     <progress aria-label="The way to your mother" max="100" value={@percent}></progress>
     <p id="feathers">
@@ -51,7 +52,7 @@ view Effort() {
   live kicks = game.flight.strokes.count(stroke => stroke.is_kick())
   live work = game.flight.work()
 
-  <section class="effort see-through" aria-label="Work done today">
+  <section class="effort see-through" aria-label="Work done on this flight">
     <p class="eagle">
       <strong>"Eagle {@work.eagle.with_commas()} J"</strong>
       <small>{@flaps.with_noun("flap", "flaps")}</small>

@@ -5,3 +5,5 @@
 .growth p.lion { text-align: right }
 .growth strong { font: 700 1.6rem var(--font-heading) }
 .growth span { color: var(--cream) }
+
+@media (max-height: 460px) { section > :global(svg) { display: none } }

@@ -42,7 +42,13 @@ pub view RaceList() {
 }
 
 view Choice(stretch: Stretch) {
-  <button class="choice" disabled={not game.journey.has_finished(stretch)}>{stretch.title}</button>
+  <button
+    class="choice"
+    disabled={not game.journey.has_finished(stretch)}
+    on.click={game.start_race(stretch)}
+  >
+    {stretch.title}
+  </button>
 }
 
 view BestTime(stretch: Stretch) {

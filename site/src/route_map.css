@@ -8,5 +8,3 @@ svg {
 polygon { fill: #7d4b55 }
 path { fill: none; stroke: currentColor; stroke-width: 1.5; stroke-linecap: round }
 circle { fill: currentColor }
-
-@media (max-height: 460px) { svg { display: none } }

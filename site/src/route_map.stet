@@ -1,4 +1,4 @@
-// A small map of the day's flight, with a dot wherever the paws sprang from a rock.
+// A small map of a flight, with a dot wherever the paws sprang from a rock.
 import ./art/trail { Step }
 import ./rules/flight { Flight }
 import ./rules/vector { Vector }
@@ -12,7 +12,7 @@ const sky = 1000.0
 pub view RouteMap(flight: Flight, steps: List<Step>) {
   length = flight.layout.finish_line() + 500.0
 
-  <svg viewBox="0 0 {width} {height}" role="img" aria-label="A map of today's flight">
+  <svg viewBox="0 0 {width} {height}" role="img" aria-label="A map of this flight">
     for i, rock in flight.rocks key i {
       <polygon points={rock.outline.map(corner => written(corner, length)).join(" ")}/>
     }

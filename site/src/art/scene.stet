@@ -103,17 +103,22 @@ fn Scene.cut_to(edit self, bed: Vector, screen: Screen) {
   @ghost_opacity = 0.0
 }
 
-// The chick drifts down to its bed, the rest of the day races by, and then it grows into `build`.
-pub fn Scene.show_nightfall(edit self, seconds: F64, screen: Screen, build: Build) {
+// The chick drifts down to its bed, and its rivals fade.
+pub fn Scene.show_landing(edit self, seconds: F64, screen: Screen) {
   @pass(seconds)
   @is_flying = false
   @ghost_opacity = max(@ghost_opacity - 0.7 * seconds, 0.0)
-  @hour = min(@hour + 0.36 * seconds, midnight)
   @body.position += (@bed - @body.position) * easing(3.0, seconds)
   @body.pitch -= @body.pitch * easing(5.0, seconds)
   wanted = Pose { ..standing, spread: min(@body.position.distance_to(@bed) / 25.0, 1.0) }
   @pose += (wanted - @pose) * easing(8.0, seconds)
   @camera += (@portrait(screen) - @camera) * easing(2.2, seconds)
+}
+
+// As the chick lands, the rest of the day races by, and then it grows into `build`.
+pub fn Scene.show_nightfall(edit self, seconds: F64, screen: Screen, build: Build) {
+  @show_landing(seconds, screen)
+  @hour = min(@hour + 0.36 * seconds, midnight)
   if @is_asleep() {
     @build.eagle += (build.eagle - @build.eagle) * easing(1.5, seconds)
     @build.lion += (build.lion - @build.lion) * easing(1.5, seconds)
