@@ -38,7 +38,7 @@ h1, p, dl, dd { margin: 0 }
 
 /* A press on one of these goes through to the canvas. */
 .see-through { pointer-events: none }
-.see-through button { pointer-events: auto }
+.see-through button:enabled { pointer-events: auto }
 
 .split-bar {
   display: flex;

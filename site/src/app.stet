@@ -71,7 +71,7 @@ view Page() {
       :home => <Home/>
       :races => <RaceList/>
       :ready => <race_cards.Ready/>
-      :finished => <race_cards.Finish/>
+      :finishing | :finished => <race_cards.Finish/>
       :flying | :dusk => {}
     }
     <Tools/>

@@ -6,6 +6,7 @@ import ./record_book
 import ./rules/flight { Button, Flight, Happening, Stroke, tick }
 import ./rules/growth { Build }
 import ./rules/journey { Day, Journey }
+import ./rules/lull { Lull }
 import ./rules/rival { Rival, line_up }
 import ./rules/stretches { Stretch }
 import ./sound
@@ -14,8 +15,8 @@ import ./sound
 const dusk_length = 2s
 
 // A day runs from `morning` to `night`. A race is chosen in `races`, and runs from `ready` to
-// `finished`.
-pub type Phase = morning | flying | paused | dusk | night | home | races | ready | finished
+// `finished`. Its card is up while it's `finishing` too, but the buttons don't work yet.
+pub type Phase = morning | flying | paused | dusk | night | home | races | ready | finishing | finished
 
 live saved = storage.slot("journey", Journey(), on.outside_change: wake())
 pub live journey = @saved.value
@@ -34,6 +35,8 @@ pub var rivals: List<Rival> = []
 
 // The ticks of the best that the latest flight found when it arrived, or none after a sunset.
 pub var earlier_best: Size? = none
+
+var lull = Lull(Set())
 
 // Time that has passed but doesn't yet make up a whole tick.
 var spare_seconds = 0.0
@@ -112,6 +115,7 @@ pub fn hatch(seen: Journey) {
 pub fn press(button: Button) {
   claim Flight.press.calls.size == if old @can_fly { 1 } else { 0 }
 
+  if @phase == :finishing { @lull.press(button) }
   if not @can_fly { return }
   if @phase is :morning | :ready { @rivals = line_up(@stretch, record_book.all) }
   @phase = :flying
@@ -121,6 +125,7 @@ pub fn press(button: Button) {
 pub fn release(button: Button) {
   claim Flight.release.calls.size == if old @can_fly { 1 } else { 0 }
 
+  if @phase == :finishing { @lull.release(button) }
   if @can_fly { show_stroke(@flight.release(button)) }
 }
 
@@ -148,6 +153,7 @@ fn show_happening(happening: Happening) {
 
 // Pausing lets go of every button, since a release in another window would never be heard.
 pub fn pause() {
+  if @phase == :finishing { @lull = Lull(Set()) }
   if @phase != :flying { return }
   for button in copy @flight.held { release(button) }
   @phase = :paused
@@ -172,7 +178,8 @@ pub fn advance(seconds: F64) {
       let_rivals_finish(seconds)
       @scene.show_nightfall(seconds, screen(), @journey.build())
     }
-    :finished => {
+    :finishing | :finished => {
+      if @lull.pass(seconds) { @phase = :finished }
       let_rivals_finish(seconds)
       @scene.show_landing(seconds, screen())
     }
@@ -198,7 +205,8 @@ fn fly(seconds: F64) {
 }
 
 fn finish_race() {
-  @phase = :finished
+  @lull = Lull(@flight.held)
+  @phase = :finishing
   show_outcome()
 }
 

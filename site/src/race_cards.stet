@@ -18,7 +18,11 @@ pub view Ready() {
 pub view Finish() {
   flight = game.flight
 
-  <section class="sheet">
+  // Until the player's beat has stopped, presses go through the card to the canvas, which hears
+  // them.
+  is_early = game.phase == :finishing
+
+  <section class="sheet" class.see-through={is_early}>
     <hgroup><p class="eyebrow">"Race · {game.stretch.title}"</p><h1>{headline()}</h1></hgroup>
     <RouteMap flight={flight} steps={game.scene.trail.steps}/>
     if flight.outcome() == :arrived {
@@ -34,10 +38,17 @@ pub view Finish() {
       <p class="blurb">"Only a flight that arrives can set a record."</p>
     }
     <div class="pair">
-      <button class="prompt" autofocus on.click={game.start_race(game.stretch)}>
+      <button
+        class="prompt"
+        disabled={is_early}
+        autofocus={not is_early}
+        on.click={game.start_race(game.stretch)}
+      >
         "Race again"
       </button>
-      <button class="prompt" on.click={game.open_races()}>"Back to the races"</button>
+      <button class="prompt" disabled={is_early} on.click={game.open_races()}>
+        "Back to the races"
+      </button>
     </div>
   </section>
 }

@@ -1,7 +1,7 @@
 import test_tabs { BrowserTab, css, open_tab, role, wait }
 import ./flights { Plan, fly }
 import ./helpers {
-  choose_by_keys, count_frames, day, facts, first_hop_record, heading, old_save, open_after,
+  canvas, choose_by_keys, count_frames, day, facts, first_hop_record, heading, old_save, open_after,
   pass_frames, race_rows, rivals, saved, small_screens, start_race, strokes,
 }
 
@@ -209,4 +209,61 @@ test "a race's cards and readout fit the smallest phones" {
   expect_card_to_fit(tab)
   tab.resize(568, 260)
   expect tab.is_visible(role(:img, "A map of this flight"))
+}
+
+// Flies a race to its finish, with Space still down, on a phone's screen.
+fn open_at_finish() -> BrowserTab {
+  tab = open_after(old_save)
+  tab.store(:local, "muted", "true")
+  tab.resize(390, 700)
+  count_frames(tab)
+  start_race(tab, "The First Hop")
+  fly(tab, flights.in_25_with_15, until: 249)
+  pass_frames(1)
+  tab
+}
+
+test "taps that run on past the finish don't work the card, and Race again then starts afresh" {
+  set_time_limit(4m)
+  (target, taps) = each(("space", 5), ("Race again", 5), ("Back to the races", 12))
+  tab = open_at_finish()
+  tab.key_up("space")
+  for _ in 0..taps {
+    if target == "space" {
+      tab.press("space")
+    } else {
+      box = tab.bounding_box(target)
+      tab.finger_down(canvas, box.x + box.width / 2.0, box.y + box.height / 2.0)
+      tab.finger_up()
+    }
+
+    pass_frames(3)
+    expect heading(tab) == ["Race · The First Hop", "New best!"]
+  }
+
+  wait(3s)
+  expect heading(tab) == ["Race · The First Hop", "New best!"]
+  if target == "space" { tab.press("space") } else { tab.tap("Race again") }
+  expect strokes(tab) == ["0 flaps", "0 kicks"]
+  tab.key_down("space")
+  expect strokes(tab) == ["1 flap", "0 kicks"]
+}
+
+test "a glide that's held past the finish keeps the card waiting, unless its release can't be heard" {
+  set_time_limit(4m)
+  tab = open_at_finish()
+  wait(3s)
+  tab.key_repeat("space")
+  tab.key_up("space")
+  tab.key_down("space")
+  wait(3s)
+  expect tab.is_disabled("Race again")
+  tab.hide()
+  tab.show()
+  wait(2s)
+  tab.key_repeat("space")
+  tab.key_up("space")
+  expect tab.is_focused("Race again")
+  choose_by_keys(tab, "Back to the races")
+  expect race_rows(tab).size == 7
 }
