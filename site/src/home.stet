@@ -3,7 +3,7 @@ import ./cards
 import ./game
 import ./night { percent }
 import ./rules/growth { divide }
-import ./rules/stretches { feathers_in_canyon }
+import ./rules/stretches { Stretch, feathers_in_canyon }
 import ./split_bar { SplitBar }
 
 pub view Home() {
@@ -20,6 +20,7 @@ pub view Home() {
       <li class="lion">"Legs {percent(journey.build().lion)}"</li>
       <li>"{journey.seconds().to_fixed(1)} s of flying"</li>
       <li>"{journey.feathers()} of {feathers_in_canyon} feathers"</li>
+      <li>"{journey.pars_beaten()} of her {Stretch.all.size} times beaten"</li>
     </ul>
     <ol class="nights" aria-label="Each night's growth">
       for i, day in journey.days key i {

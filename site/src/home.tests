@@ -1,5 +1,10 @@
 import test_tabs { css, wait }
-import ./helpers { day, fly_until_night, heading, open_after, saved }
+import ./flights { eyrie_in_31, fly }
+import ./helpers {
+  count_frames, day, facts, fly_until_night, heading, marks, open_after, saved, small_screens,
+  start_race,
+}
+import ./rules/journey { Day }
 
 with test_tabs
 
@@ -9,8 +14,13 @@ test "the ending adds up the journey, and a new chick starts from nothing" {
 
   // The halves have 215 and 585 points. All eight days were flown, but the first one's feathers
   // were put back.
-  expect tab.texts(css(".facts li"))
-    == ["Wings 123%", "Legs 147%", "244.0 s of flying", "70 of 121 feathers"]
+  expect tab.texts(css(".facts li")) == [
+    "Wings 123%",
+    "Legs 147%",
+    "244.0 s of flying",
+    "70 of 121 feathers",
+    "2 of her 7 times beaten",
+  ]
   expect tab.texts(css(".nights li > .eagle"))[..2] == ["Eagle +75", "Eagle +20"]
   expect tab.texts(css(".nights li > .lion"))[..2] == ["Lion +25", "Lion +80"]
   (eagle, lion) = (tab.bounding_boxes(css("i.eagle"))[0], tab.bounding_boxes(css("i.lion"))[0])
@@ -50,4 +60,35 @@ test "an ending that was left open can't erase the chick that another tab has ra
   tab.click("Hatch")
   expect tab.stored(:local, "journey") == saved([day(1, 0), day(1, 0)])
   expect heading(tab) == ["Day 3 · Stretch 3 of 7", "The Long Water"]
+}
+
+test "the ending counts the times that the journey's days beat, which a race doesn't add to" {
+  set_time_limit(4m)
+  tenths: List<u16> = [229, 250, 400, 270, 300, 285, 350]
+  tab = open_after(tenths.map(time => Day { ..day(1, 1), ticks: 12 * time }))
+  expect facts(tab)[2..] == ["208.4 s of flying", "70 of 121 feathers", "3 of her 7 times beaten"]
+  ending = tab.screen()
+  count_frames(tab)
+  start_race(tab, "The Eyrie")
+  fly(tab, eyrie_in_31)
+  wait(2s)
+  expect facts(tab)[0] == "31.0 s"
+  tab.click("Back to the races")
+  expect marks(tab) == 4
+  tab.click("Back")
+  expect tab.screen() == ending
+}
+
+test "the ending's buttons can be scrolled to on the smallest phones" {
+  set_time_limit(120s)
+  tab = open_after(List.filled(7, day(1, 1)))
+  wait(1s)
+  for (width, height) in small_screens {
+    tab.resize(width, height)
+    tab.focus("Sound")
+    tab.focus("Races")
+    (card, button) = (tab.bounding_box(css(".sheet")), tab.bounding_box("Races"))
+    expect button.y + button.height <= card.y + card.height + 1.0
+    expect not tab.overflows_horizontally(css(".sheet"))
+  }
 }

@@ -82,6 +82,10 @@ pub fn Journey.arrivals(self) -> List<Arrival> {
   arrivals
 }
 
+pub fn Journey.pars_beaten(self) -> Size {
+  @arrivals().count(arrival => arrival.day.beats_par(arrival.stretch))
+}
+
 pub fn Journey.sleep(edit self, day: Day) {
   claim @days == old @days + [day]
   claim @growth().eagle == old @growth().eagle + divide(day.work).eagle

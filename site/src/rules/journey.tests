@@ -71,3 +71,10 @@ test "flapping alone never beats the mother's time" {
   flier = raised(:flier)
   for i, stretch in Stretch.all { expect not flier.days[i].beats_par(stretch) }
 }
+
+test "a sunset doesn't put a later day up against another stretch's time" {
+  sunset = Day { ..day(1, 1, has_arrived: false), ticks: 75 * 120 }
+  in_24 = Day { ..day(1, 1), ticks: 24 * 120 }
+  expect Journey { days: [sunset, in_24] }.pars_beaten() == 0
+  expect Journey { days: [sunset, in_24, sunset, in_24] }.pars_beaten() == 1
+}
