@@ -34,39 +34,34 @@ pub fn Ghost.follow(edit self, rival: Rival, ahead: F64, share: F64) {
 // `middle` is in pixels, and `arrow` is the way to a ghost that's out of sight.
 data Tag { middle: Vector, arrow: Vector? }
 
-// A tag floats over its ghost, but stays on the screen and below the `top` pixels.
+// A tag hangs under its ghost, clear of the wings. It stays on the screen, below the `top` pixels.
 fn Ghost.tag(self, camera: Camera, screen: Screen, top: F64) -> Tag {
-  place = camera.to_screen(@body.position, screen)
+  (place, half) = (camera.to_screen(@body.position, screen), tag_size / 2.0)
   is_in_sight = 0.0 <= place.x <= screen.width and top <= place.y <= screen.height
-  wing_tip = (20.0 + 66.0 * @build.eagle) * camera.scale(screen)
-  y = if is_in_sight { place.y - wing_tip - tag_size.y / 2.0 } else { place.y }
-  margin = tag_size / 2.0 + arrow_length + 3.0
+  y = if is_in_sight { place.y + 40.0 * camera.scale(screen) + half.y } else { place.y }
+  margin = half + arrow_length + 3.0
   middle = at(
     max(min(place.x, screen.width - margin.x), margin.x),
-    max(min(y, screen.height - readouts_at_foot - margin.y), top + margin.y),
+    max(min(y, lowest_tag(screen)), top + margin.y),
   )
 
   Tag { middle, arrow: if is_in_sight { none } else { (place - middle).direction() } }
 }
 
-// A tag that would cover the one before it goes above that, or below if there's no room.
-fn tags(ghosts: [Ghost], camera: Camera, screen: Screen, top: F64) -> List<Tag> {
-  row = tag_size.y + 4.0
-  var placed_tags = List<Tag>()
-  for ghost in ghosts {
-    var tag = ghost.tag(camera, screen, top)
-    if placed_tags.last() is some(other) {
-      gap = tag.middle - other.middle
-      if gap.x.abs() < tag_size.x and gap.y.abs() < row {
-        is_above = gap.y <= 0.0 and other.middle.y - row > top + tag_size.y
-        tag.middle.y = other.middle.y + (if is_above { -row } else { row })
-      }
-    }
+fn lowest_tag(screen: Screen) -> F64 { screen.height - readouts_at_foot - tag_size.y / 2.0 }
 
-    placed_tags.push(tag)
+// If two tags would overlap, the lower one drops to a row of its own.
+fn tags(ghosts: [Ghost], camera: Camera, screen: Screen, top: F64) -> List<Tag> {
+  var found = ghosts.map(ghost => ghost.tag(camera, screen, top))
+  if found.size < 2 { return found }
+  (gap, row) = (found[1].middle - found[0].middle, tag_size.y + 4.0)
+  if gap.x.abs() < tag_size.x and gap.y.abs() < row {
+    (upper, lower) = if gap.y < 0.0 { (1, 0) } else { (0, 1) }
+    found[upper].middle.y = min(found[upper].middle.y, lowest_tag(screen) - row)
+    found[lower].middle.y = found[upper].middle.y + row
   }
 
-  placed_tags
+  found
 }
 
 // The pen is in the canyon's units. `top` is how many pixels are hidden at the top of the screen.
@@ -80,14 +75,15 @@ pub fn draw_ghosts(
   opacity: F64,
 ) {
   (bounds, pixel) = (camera.bounds(screen), 1.0 / camera.scale(screen))
-  for ghost in ghosts {
-    if bounds.is_near(ghost.body.position.x, 200.0) { ghost.draw(pen, clock, opacity) }
-  }
-
   placed(pen, at(bounds.left, bounds.top), 0.0, at(pixel, -pixel), () => {
     pen.global_alpha = opacity
     for i, tag in tags(ghosts, camera, screen, top) { tag.draw(pen, ghosts[i].name) }
   })
+
+  // The ghosts go over the tags, so that no stroke is hidden.
+  for ghost in ghosts {
+    if bounds.is_near(ghost.body.position.x, 200.0) { ghost.draw(pen, clock, opacity) }
+  }
 }
 
 fn Ghost.draw(self, pen: Pen, clock: F64, opacity: F64) {

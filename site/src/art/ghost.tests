@@ -9,9 +9,10 @@ fn ghost_at(x: F64, y: F64) -> Ghost {
   Ghost { name: "Mother", body: Body { position: at(x, y) }, build: Build {} }
 }
 
-test "a tag floats over a ghost that's in sight, and points from the edge to one that isn't" {
+test "a tag hangs under a ghost that's in sight, and points from the edge to one that isn't" {
   (x, y, middle, arrow) = each<(F64, F64, Vector, Vector?)>(
-    (400.0, 200.0, at(400.0, 204.0), none),
+    (400.0, 200.0, at(400.0, 350.0), none),
+    (400.0, 440.0, at(400.0, 110.0), none),
     (3000.0, 200.0, at(952.0, 300.0), some(at(1.0, 0.0))),
     (-10.0, 200.0, at(48.0, 300.0), some(at(-1.0, 0.0))),
     (400.0, 700.0, at(400.0, 78.0), some(at(0.0, -1.0))),
@@ -28,7 +29,7 @@ test "two tags are both on the screen, and neither covers the other" (
   ghosts = [ghost_at(x, y), ghost_at(x + F64(apart.0), y + F64(apart.1))]
   shown = tags(ghosts, viewpoint, Screen { width, height }, 110.0)
   for tag in shown {
-    expect 34.0 <= tag.middle.x <= width - 34.0 and 120.0 <= tag.middle.y <= height - 10.0
+    expect 34.0 <= tag.middle.x <= width - 34.0 and 120.0 <= tag.middle.y <= height - 72.0
   }
 
   gap = shown[0].middle - shown[1].middle
