@@ -14,6 +14,7 @@ import ./record_book
 import ./rules/chick { Chick }
 import ./rules/flight { Flight }
 import ./rules/journey { Day, Journey }
+import ./rules/replay { Replay }
 import ./sound
 import ./stage { Stage }
 
@@ -28,7 +29,8 @@ claim never uses Journey.sleep except [game.fall_asleep]
 // A journey is only forgotten once the player has been asked, and has said yes.
 claim before game.hatch(_) { dialog.confirm returned true }
 
-// Nothing overwrites a saved journey but the one function that checks whose it is.
+// Nothing overwrites a saved journey but the one function that checks whose it is. The sound
+// and the records have keys of their own.
 claim never uses Storage.set except [
   game.save,
   sound.toggle,
@@ -37,6 +39,9 @@ claim never uses Storage.set except [
 ]
 
 claim never uses game.save except [game.fall_asleep, game.hatch]
+
+// Rivals move only through the one function that's proved to leave the player's flight alone.
+claim never uses Replay.step except [game.step_rivals]
 
 // Nothing lights up a rock but the one function that's proved to light the right one.
 claim never uses draw_foothold except [Scene.draw_markers]

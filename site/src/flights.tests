@@ -75,7 +75,21 @@ pub const sunset_with_14 = Plan {
 }
 
 // If the up arrow is held from frame 20 to frame 24 as well, this has a splash and 8 feathers.
-pub const with_a_splash = Plan { frames: 284, beats: [0, 6, 7, 9, 10, 12, 13, 38, 39, 57, 58, 61, 62, 75, 76, 82, 83, 97, 98, 100, 101, 103, 104, 105, 108, 109, 110, 111, 112, 117, 118, 121, 122, 131, 133, 134, 135, 150, 152, 161, 163, 168, 170, 172, 173, 175, 177, 179, 182, 184, 185, 187, 189, 190, 193, 195, 196, 200, 202, 205, 207, 213, 214, 217, 218, 220, 222, 224, 227, 229, 231, 233, 236, 238, 239, 252, 253, 269, 270, 271, 272] }
+pub const with_a_splash = Plan {
+  frames: 284,
+  beats: [
+    0, 6, 7, 9, 10, 12, 13, 38, 39, 57, 58, 61, 62, 75, 76, 82, 83, 97, 98, 100, 101, 103, 104, 105,
+    108, 109, 110, 111, 112, 117, 118, 121, 122, 131, 133, 134, 135, 150, 152, 161, 163, 168, 170,
+    172, 173, 175, 177, 179, 182, 184, 185, 187, 189, 190, 193, 195, 196, 200, 202, 205, 207, 213,
+    214, 217, 218, 220, 222, 224, 227, 229, 231, 233, 236, 238, 239, 252, 253, 269, 270, 271, 272,
+  ],
+}
 
 // The Eyrie, after seven evenly split nights.
-pub const eyrie_in_31 = Plan { frames: 310, beats: [0, 10, 11, 32, 33, 35, 36, 53, 61, 79, 84, 123, 124, 142, 152, 168, 175, 215, 221, 286, 287, 296, 297, 309] }
+pub const eyrie_in_31 = Plan {
+  frames: 310,
+  beats: [
+    0, 10, 11, 32, 33, 35, 36, 53, 61, 79, 84, 123, 124, 142, 152, 168, 175, 215, 221, 286, 287,
+    296, 297, 309,
+  ],
+}

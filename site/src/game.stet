@@ -16,7 +16,17 @@ const dusk_length = 2s
 
 // A day runs from `morning` to `night`. A race is chosen in `races`, and runs from `ready` to
 // `finished`. Its card is up while it's `finishing` too, but the buttons don't work yet.
-pub type Phase = morning | flying | paused | dusk | night | home | races | ready | finishing | finished
+pub type Phase =
+  | morning
+  | flying
+  | paused
+  | dusk
+  | night
+  | home
+  | races
+  | ready
+  | finishing
+  | finished
 
 live saved = storage.slot("journey", Journey(), on.outside_change: wake())
 pub live journey = @saved.value
@@ -63,7 +73,7 @@ task open_the_saved_day { wake() }
 
 // Begins the journey's next day, or shows the ending if the chick is home.
 pub fn wake() {
-  fall_asleep.stop()
+  wait_for_night.stop()
 
   // The journey may have been saved before there were records.
   record_book.count_days(@journey)
@@ -92,14 +102,14 @@ pub fn open_races() {
   @phase = :races
 }
 
+pub fn close_races() {
+  if @phase == :races { @phase = journeys_card() }
+}
+
 pub fn start_race(chosen: Stretch) {
   stand_at(chosen)
   @is_race = true
   @phase = :ready
-}
-
-pub fn close_races() {
-  if @phase == :races { @phase = journeys_card() }
 }
 
 // Returns false, and saves nothing, if another tab has changed the journey since it was `seen`.
@@ -191,7 +201,7 @@ fn fly(seconds: F64) {
   while @spare_seconds >= tick and @flight.outcome() is none {
     @spare_seconds -= tick
     for happening in @flight.step() { show_happening(happening) }
-    for edit rival in @rivals { rival.replay.step() }
+    step_rivals()
   }
 
   @scene.show_rivals(seconds, @rivals, @spare_seconds)
@@ -220,20 +230,29 @@ fn show_outcome() {
 
 pub fn is_new_best() -> Bool { @earlier_best is some(ticks) and @flight.ticks < ticks }
 
+fn step_rivals() {
+  // A rival never affects the player's flight, and is silent.
+  claim identical(@flight, old @flight)
+  claim never uses sound.play
+
+  for edit rival in @rivals { rival.replay.step() }
+}
+
 // A rival that the player has beaten flies on while it fades.
 fn let_rivals_finish(seconds: F64) {
   @spare_seconds += seconds
   while @spare_seconds >= tick {
     @spare_seconds -= tick
-    for edit rival in @rivals { rival.replay.step() }
+    step_rivals()
   }
 
   @scene.show_rivals(seconds, @rivals, @spare_seconds)
 }
 
 // The day is saved at once, so closing the page at night loses nothing.
-action fall_asleep() {
-  skip if running
+fn fall_asleep() {
+  // A race is never slept on.
+  proved require not @is_race
 
   day = Day.of(@flight)
   var tomorrow = copy @journey
@@ -245,6 +264,12 @@ action fall_asleep() {
 
   @phase = :dusk
   show_outcome()
+  wait_for_night()
+}
+
+action wait_for_night() {
+  skip if running
+
   await sleep(dusk_length)
   @phase = :night
 }

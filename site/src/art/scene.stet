@@ -180,6 +180,11 @@ pub fn Scene.draw(self, pen: Pen, screen: Screen, flight: Flight) {
 }
 
 fn Scene.draw_canyon(self, pen: Pen, screen: Screen, flight: Flight) {
+  // The rivals go behind the chick, and behind all that it steers by.
+  claim before Scene.draw_rivals(_, _, _, _) {
+    not Scene.draw_chick called and not Scene.draw_markers called
+  }
+
   (bounds, light, layout) = (@camera.bounds(screen), Light.at(@hour), flight.layout)
   for x in layout.thermals.filter(x => bounds.is_near(x, 150.0)) { draw_thermal(pen, x, @clock) }
   for rock in flight.rocks { draw_rock(pen, rock, bounds, light) }
@@ -190,7 +195,6 @@ fn Scene.draw_canyon(self, pen: Pen, screen: Screen, flight: Flight) {
     draw_mother(pen, @bed, @body.position, not @is_asleep(), @clock)
   }
 
-  // The rivals go behind the chick, and behind all that it steers by.
   if @ghost_opacity > 0.0 { @draw_rivals(pen, screen, layout) }
   if @is_flying { @draw_markers(pen, bounds, flight) }
   @draw_chick(pen)
