@@ -28,6 +28,7 @@ pub type Phase =
   | finishing
   | finished
 
+// A journey that changes in another tab ends a race here too, since this chick is then out of date.
 live saved = storage.slot("journey", Journey(), on.outside_change: wake())
 pub live journey = @saved.value
 
