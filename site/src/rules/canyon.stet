@@ -47,9 +47,14 @@ pub fn Layout.progress(self, x: F64) -> F64 {
   ((x - @start().x) / (@finish_line() - @start().x)).clamp(0.0, 1.0)
 }
 
-// Where a chick that's in the river at `x` climbs out. It's the last ledge that it got past.
+// Where a chick that's in the river at `x` climbs out. It's the last ledge that it reached.
 pub fn Layout.perch_behind(self, x: F64) -> Vector {
   (@ledges.last_where(ledge => ledge.left <= x) else @nest).takeoff()
+}
+
+// Where a chick at `x` goes back to. It's the last ledge whose far edge it has passed.
+pub fn Layout.perch_passed(self, x: F64) -> Vector {
+  (@ledges.last_where(ledge => ledge.right < x) else @nest).takeoff()
 }
 
 pub fn Layout.hint_at(self, x: F64) -> Text { @hints.last_where(hint => hint.x <= x)?.text else "" }

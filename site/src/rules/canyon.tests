@@ -21,6 +21,13 @@ test "a chick climbs out of the river on the last ledge that it passed, and neve
   expect layout.perch_behind(950.0) == Vector { x: 450.0, y: 124.0 }
 }
 
+test "a chick goes back to a ledge only once it's past the far edge, and never to the goal" {
+  for x in [-100.0, 390.0, 450.0, 500.0] { expect layout.perch_passed(x) == layout.start() }
+  for x in [500.1, 990.0] {
+    expect layout.perch_passed(x) == Vector { x: 450.0, y: 124.0 }
+  }
+}
+
 test "air rises in a thermal, but not beside it or above the rim" {
   expect layout.updraft(Vector { x: 400.0, y: 200.0 }) == 480.0
   expect layout.updraft(Vector { x: 430.0, y: 200.0 }) == 0.0

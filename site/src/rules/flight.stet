@@ -111,6 +111,15 @@ pub fn Flight.release(edit self, button: Button) -> Stroke? {
   stroke
 }
 
+// Puts the chick on the last ledge that it has passed. Returns false if it's in the river.
+pub fn Flight.go_back(edit self) -> Bool {
+  if @is_swimming() { return false }
+  @chick.body = Body { position: @layout.perch_passed(@chick.body.position.x) }
+  @chick.puff = 1.0
+  @chick.is_standing = true
+  true
+}
+
 // Where a release would spring from now, which is the spot to light up.
 pub fn Flight.foothold(self) -> Contact? {
   claim if @held.is_empty() { result is none }

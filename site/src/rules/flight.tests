@@ -118,6 +118,60 @@ test "a chick that falls in the river starts again on the last ledge, rested" {
   expect flight.dunkings == 1 and flight.chick.puff == 1.0
 }
 
+test "going back stands the chick where it would climb out, rested, and its held button springs" {
+  var flight = hatchling()
+  _ = flight.press(space)
+  _ = flight.pass(240)
+  flight.chick.body = Body {
+    position: Vector { x: 800.0, y: 500.0 },
+    velocity: Vector { x: 300.0 },
+    spin: 2.0,
+  }
+
+  flight.chick.puff = 0.0
+  expect flight.go_back()
+  expect flight.chick.body == Body { position: Vector { x: 450.0, y: 54.0 } }
+  expect flight.chick.puff == 1.0 and flight.dunkings == 0 and flight.ticks == 240
+  expect flight.feathers_caught() == 1 and flight.work() == Halves { eagle: 22 }
+  expect flight.release(space)?.move == :spring(Vector { x: 433.0, y: 30.0 })
+}
+
+test "going back again and again visits every ledge in turn, and the chick can stand on each" {
+  var flight = Flight(each(Stretch.all).layout(), Build {})
+  flight.chick.body.position = Vector { x: flight.layout.finish_line() - 1.0, y: 800.0 }
+  ticks = each(0, 120)
+  for ledge in flight.layout.ledges.reversed() + [flight.layout.nest, flight.layout.nest] {
+    expect flight.go_back()
+    _ = flight.pass(ticks)
+    expect flight.chick.is_standing and flight.dunkings == 0
+    expect flight.chick.body.position.distance_to(ledge.takeoff()) < 2.0
+  }
+}
+
+test "a chick can't go back from the river, at any tick until it has climbed out" {
+  var flight = hatchling()
+  flight.chick.body.position = Vector { x: 800.0, y: -1.0 }
+  while not flight.step().has(:climbed_out) {
+    before = copy flight
+    expect not flight.go_back() and flight == before
+  }
+
+  expect flight.ticks == 84 and flight.go_back()
+}
+
+test "a feather that was caught is still gone after going back, and one that was missed is there" {
+  var flight = hatchling()
+  var caught = List<Happening>()
+  for place in [layout.feathers[1], layout.feathers[1], layout.feathers[0], layout.feathers[0]] {
+    flight.chick.body.position = place
+    caught += flight.step()
+    expect flight.go_back()
+  }
+
+  expect caught == [:caught_feather(layout.feathers[1]), :caught_feather(layout.feathers[0])]
+  expect flight.feathers_caught() == 2
+}
+
 test "a kick at the water doesn't swim the chick forward" {
   var flight = hatchling()
   _ = flight.press(space)
