@@ -1,4 +1,5 @@
 // One day's flight. Every press and release goes through here, and is written in the flight's log.
+import json { Json }
 import ./body { Body, work_between }
 import ./canyon { Layout }
 import ./chick { Chick, flapped, kicked }
@@ -25,6 +26,10 @@ pub fn Stroke.seconds(self) -> F64 { F64(@ticks) * tick }
 pub fn Stroke.is_flap(self) -> Bool { @move is :flap }
 pub fn Stroke.is_kick(self) -> Bool { @move is :swing | :spring(_) }
 
+// When the chick went back. It can share a tick with strokes, so it counts those that came first.
+pub data Jump { ticks: Size, strokes: Size }
+pub Jump is Json
+
 pub type Outcome = arrived | benighted
 pub type Happening = caught_feather(Vector) | splashed | climbed_out
 
@@ -35,6 +40,7 @@ pub type Flight {
   pub readonly feathers_left: List<Vector>,
   pub readonly held: Set<Button> = Set(),
   pub readonly strokes: List<Stroke> = [],
+  pub readonly jumps: List<Jump> = [],
   pub readonly ticks: Size = 0,
   pub readonly dunkings: Size = 0,
   ticks_in_water: Size = 0,
@@ -117,6 +123,7 @@ pub fn Flight.go_back(edit self) -> Bool {
   @chick.body = Body { position: @layout.perch_passed(@chick.body.position.x) }
   @chick.puff = 1.0
   @chick.is_standing = true
+  @jumps.push(Jump { ticks: @ticks, strokes: @strokes.size })
   true
 }
 

@@ -11,7 +11,7 @@ pub fn mothers_flight(stretch: Stretch) -> Replay {
     cues.push(if i % 2 == 0 { :press(ticks) } else { :release(ticks) })
   }
 
-  Replay(stretch.layout(), Build.after(Halves { eagle: points, lion: points }), cues)
+  Replay(stretch.layout(), Build.after(Halves { eagle: points, lion: points }), cues, [])
 }
 
 // The ticks at which her one button went down and up, in turn. Each list is a try by the bounding

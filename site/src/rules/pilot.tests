@@ -13,8 +13,10 @@ pub table Style | clearance: F64 {
   scrambler     | 15.0
 }
 
-pub fn play(edit flight: Flight, style: Style) {
-  while flight.outcome() is none { look(edit flight, style, ticks_per_look) }
+pub fn play(edit flight: Flight, style: Style, until_x: F64 = F64.infinity()) {
+  while flight.outcome() is none and flight.chick.body.position.x < until_x {
+    look(edit flight, style, ticks_per_look)
+  }
 }
 
 // Each look comes a little early or late, as a person's would, so each `seed` is another try.

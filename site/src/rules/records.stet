@@ -1,13 +1,15 @@
 // The best that has been flown down each stretch, by this chick or any before it.
 import json { Json }
-import ./flight { Flight, tick }
+import ./flight { Flight, Jump, tick }
 import ./growth { Build }
 import ./journey { Journey }
 import ./replay { Cue }
 import ./stretches { Stretch }
 
-// The quickest flight. A day that was saved before there were records has no cues.
-pub data Best { ticks: Size, build: Build, cues: List<Cue>? = none }
+// The quickest flight. A day that was saved before there were records has no cues. A jump isn't
+// a kind of cue, since a tab with an older version of the game would find all the records
+// unreadable, and save over them.
+pub data Best { ticks: Size, build: Build, cues: List<Cue>? = none, jumps: List<Jump> = [] }
   where 1.0 <= build.eagle <= 2.21 and 1.0 <= build.lion <= 2.21
 
 pub Best is Json
@@ -22,9 +24,10 @@ pub Record is Json
 fn Record.of(flight: Flight) -> Record {
   claim result.best.ticks == flight.ticks and identical(result.best.build, flight.chick.build)
   claim result.feathers == flight.layout.feathers.size - flight.feathers_left.size
-  claim result.best.cues == flight.strokes.map(Cue.of)
+  claim result.best.cues == flight.strokes.map(Cue.of) and result.best.jumps == flight.jumps
 
-  best = Best { ticks: flight.ticks, build: flight.chick.build, cues: flight.strokes.map(Cue.of) }
+  cues = flight.strokes.map(Cue.of)
+  best = Best { ticks: flight.ticks, build: flight.chick.build, cues, jumps: flight.jumps }
   Record { best, feathers: flight.feathers_caught() }
 }
 

@@ -2,6 +2,7 @@ import ./growth { Halves }
 import ./journey { Day }
 import ./pilot { Style, play }
 import ./replay { Replay, finish }
+import ./rival { line_up }
 
 fn flown(style: Style, build: Build) -> Flight {
   var flight = Flight(Stretch.stones.layout(), build)
@@ -14,10 +15,27 @@ test "a record's flight can be flown again after it has been saved, at the stren
   var records = Records()
   expect records.count_flight(:stones, flight) is none
   best = json.decode<Records>(json.encode(records)).get(:stones)?.best else panic("no record")
-  var replay = Replay(Stretch.stones.layout(), best.build, best.cues else [])
+  var replay = Replay(Stretch.stones.layout(), best.build, best.cues else [], best.jumps)
   finish(edit replay)
   expect replay.flight.chick == flight.chick and replay.flight.ticks == best.ticks
   expect records.get(:first_hop) is none
+}
+
+test "a saved best that went back is a rival that goes back too, and arrives at its time" {
+  var flight = Flight(Stretch.stones.layout(), Build {})
+  play(edit flight, :bounder, until_x: 3000.0)
+  expect flight.go_back()
+  play(edit flight, :bounder)
+  var records = Records()
+  _ = records.count_flight(:stones, flight)
+  var replay = copy line_up(:stones, json.decode<Records>(json.encode(records)))[1].replay
+  finish(edit replay)
+  expect replay.flight.chick == flight.chick and replay.flight.ticks == flight.ticks
+}
+
+test "a best that was saved before there was going back still opens, with no jumps" {
+  saved = `{"ticks": 9, "build": {"eagle": 1.0, "lion": 1.0}, "cues": [{"press": 0}]}`
+  expect json.decode<Best>(saved) == Best { ticks: 9, build: Build {}, cues: [Cue.press(0)] }
 }
 
 test "a flight that's unfinished, or that the sun set on, isn't counted" {

@@ -1,8 +1,8 @@
-// A flight that's flown again from its presses and releases. It goes by the same rules as the
-// player's, in a canyon of its own, so nothing that it does can reach another flight.
+// A flight that's flown again from its presses, releases and jumps back. It goes by the same rules
+// as the player's, in a canyon of its own, so nothing that it does can reach another flight.
 import json { Json }
 import ./canyon { Layout }
-import ./flight { Button, Flight, Stroke }
+import ./flight { Button, Flight, Jump, Stroke }
 import ./growth { Build }
 
 // A press or a release, after this many ticks. It doesn't matter to a flight which button it was.
@@ -19,18 +19,30 @@ pub fn Cue.of(stroke: Stroke) -> Cue {
   if stroke.is_flap() { :press(stroke.ticks) } else { :release(stroke.ticks) }
 }
 
-pub type Replay { pub readonly flight: Flight, cues: List<Cue>, next_cue: Size = 0 }
-
-pub fn Replay.new(layout: Layout, build: Build, take cues: List<Cue>) -> Replay {
-  Replay { flight: Flight(layout, build), cues }
+pub type Replay {
+  pub readonly flight: Flight,
+  cues: List<Cue>,
+  jumps: List<Jump>,
+  next_cue: Size = 0,
+  next_jump: Size = 0,
 }
 
-// Makes the strokes that are due, and moves on by one tick.
+pub fn Replay.new(
+  layout: Layout,
+  build: Build,
+  take cues: List<Cue>,
+  take jumps: List<Jump>,
+) -> Replay {
+  Replay { flight: Flight(layout, build), cues, jumps }
+}
+
+// Makes the strokes and jumps that are due, and moves on by one tick.
 pub fn Replay.step(edit self) {
   // It stays put once its flight is over.
   claim if old @flight.outcome() is not none { identical(self, old self) }
 
   if @flight.outcome() is not none { return }
+  @make_jumps()
   while @cues.get(@next_cue) is some(cue) and cue.ticks() <= @flight.ticks {
     // The buttons that are down are numbered from 1, and the last one down is the first one up.
     down = @flight.held.size
@@ -40,7 +52,16 @@ pub fn Replay.step(edit self) {
     }
 
     @next_cue += 1
+    @make_jumps()
   }
 
   _ = @flight.step()
+}
+
+fn Replay.make_jumps(edit self) {
+  while @jumps.get(@next_jump) is some(jump) {
+    if jump.ticks > @flight.ticks or jump.strokes > @next_cue { return }
+    _ = @flight.go_back()
+    @next_jump += 1
+  }
 }

@@ -7,12 +7,13 @@ pub fn finish(edit replay: Replay) {
 }
 
 fn replay_of(flight: Flight) -> Replay {
-  Replay(flight.layout, flight.chick.build, flight.strokes.map(Cue.of))
+  Replay(flight.layout, flight.chick.build, flight.strokes.map(Cue.of), flight.jumps)
 }
 
 // All that there is to a flight, apart from the names of the buttons that are down.
 fn expect_same(again: Flight, first: Flight) {
   expect again.chick == first.chick and again.strokes == first.strokes
+  expect again.jumps == first.jumps
   expect again.ticks == first.ticks and again.dunkings == first.dunkings
   expect again.feathers_left == first.feathers_left and again.held.size == first.held.size
 }
@@ -30,9 +31,9 @@ test "a replay ends just as its flight did, and then stays put" {
 }
 
 type Control = space | up | finger
-type Input = toggle(Control) | wait(u8)
+type Input = toggle(Control) | go_back | wait(u8)
 
-test "a replay is the same at every tick, however buttons overlap or share a tick" (
+test "a replay is the same at every tick, however buttons and jumps overlap or share a tick" (
   stretch: Stretch,
   inputs: List<Input>,
 ) {
@@ -44,6 +45,7 @@ test "a replay is the same at every tick, however buttons overlap or share a tic
         button = Button.key(control.name)
         _ = if flight.held.has(button) { flight.release(button) } else { flight.press(button) }
       }
+      :go_back => _ = flight.go_back()
       :wait(ticks) => for _ in 0..ticks {
         if flight.outcome() is not none { break }
         _ = flight.step()
@@ -71,5 +73,27 @@ test "a replay falls in the river where its flight did" {
   var replay = replay_of(flight)
   for _ in 0..flight.ticks { replay.step() }
   expect flight.dunkings > 0
+  expect_same(replay.flight, flight)
+}
+
+test "a replay goes back before, between or after the strokes of one tick, as its flight did" {
+  space = Button.key("Space")
+  var flight = Flight(Stretch.stones.layout(), Build {})
+  play(edit flight, :bounder, until_x: 3000.0)
+  (place, times) = (each(0..=2), each(1, 2))
+  for turn in 0..=2 {
+    if turn == place {
+      for _ in 0..times { expect flight.go_back() }
+    }
+
+    if turn < 2 {
+      _ = if flight.is_spread() { flight.release(space) } else { flight.press(space) }
+    }
+  }
+
+  play(edit flight, :bounder)
+  var replay = replay_of(flight)
+  finish(edit replay)
+  expect replay.flight.outcome() == :arrived
   expect_same(replay.flight, flight)
 }
