@@ -55,6 +55,7 @@ fn key_down(event: KeyEvent) {
   if event.key is "Escape" | "p" | "P" { game.pause() }
   if event.key == "Escape" { game.close_races() }
   if event.key is "m" | "M" and not event.repeat { sound.toggle() }
+  if event.key is "b" | "B" and not event.repeat { game.go_back() }
   if not is_flight_key(event) { return }
 
   // Only the cards that wait for a button leave a fresh press to the one that has the focus.

@@ -1,5 +1,5 @@
 import test_tabs { BrowserTab, css, open_blank_tab, open_tab, wait }
-import ./helpers { canvas, day, open_after, saved, small_screens, strokes, work }
+import ./helpers { canvas, day, open_after, progress, saved, small_screens, strokes, work }
 
 with test_tabs
 
@@ -70,8 +70,6 @@ test "leaving the tab pauses and lets go, and the late release isn't a second ki
   tab.key_down("space")
   expect not tab.is_visible("Paused") and strokes(tab) == ["2 flaps", "1 kick"]
 }
-
-fn progress(tab: BrowserTab) -> Text? { tab.attribute(css("progress"), "value") }
 
 test "following the first hints leads off the ledge, into a glide and through the feathers" {
   set_time_limit(120s)

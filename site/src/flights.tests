@@ -32,6 +32,22 @@ pub const hatchling_in_29 = Plan {
   ],
 }
 
+// A hatchling's first 30% of The First Hop, which catches the first four feathers and no others.
+pub const over_the_shelf = Plan {
+  frames: 104,
+  beats: [0, 6, 7, 45, 47, 53, 55, 60, 62, 67, 69, 73, 75, 80, 82, 87, 89, 93, 95, 100, 102],
+}
+
+// A hatchling that goes back at frames 128 and 230 stays dry, and arrives with 10 feathers. The
+// first jump is only 155 long, which the trail could take for flying.
+pub const going_back_twice = Plan {
+  frames: 275,
+  beats: [
+    0, 7, 8, 59, 60, 78, 79, 96, 98, 131, 133, 154, 158, 173, 180, 187, 192, 194, 197, 199, 200,
+    213, 214, 231, 237, 274,
+  ],
+}
+
 // The First Hop, on wings of 122% and legs of 112%. Each is named for its seconds and its feathers.
 pub const in_24_with_3 = Plan {
   frames: 240,

@@ -140,6 +140,10 @@ pub fn release(button: Button) {
   if @can_fly { show_stroke(@flight.release(button)) }
 }
 
+pub fn go_back() {
+  if @phase == :flying and @flight.go_back() { @scene.show_jump(@flight, screen()) }
+}
+
 fn show_stroke(made: Stroke?) {
   stroke = made else return
   @scene.show_stroke(stroke)

@@ -8,6 +8,7 @@ pub const canvas = css("canvas")
 
 pub fn strokes(tab: BrowserTab) -> List<Text> { tab.texts(css(".effort small")) }
 pub fn work(tab: BrowserTab) -> List<Text> { tab.texts(css(".effort strong")) }
+pub fn progress(tab: BrowserTab) -> Text? { tab.attribute(css("progress"), "value") }
 pub fn heading(tab: BrowserTab) -> List<Text> { tab.texts(css(".sheet hgroup > *")) }
 
 pub fn day(eagle: Size, lion: Size, has_arrived: Bool = true) -> Day {

@@ -164,6 +164,14 @@ pub fn Scene.show_happening(edit self, happening: Happening) {
   }
 }
 
+// The clock is running, so the camera cuts to a chick that has gone back, however far that is.
+pub fn Scene.show_jump(edit self, flight: Flight, screen: Screen) {
+  @body = flight.chick.body
+  @trail.skip_to(@body.position)
+  @camera = Camera.following(@body.position, screen)
+  @veil = 0.6
+}
+
 pub fn Scene.draw(self, pen: Pen, screen: Screen, flight: Flight) {
   pen.line_cap = :round
   pen.line_join = :round

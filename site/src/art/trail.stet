@@ -24,6 +24,9 @@ pub fn Trail.extend(edit self, to: Vector, is_spread: Bool) {
   @end = to
 }
 
+// Goes on from `place`, with no line to it, however near it is.
+pub fn Trail.skip_to(edit self, place: Vector) { @end = place }
+
 pub fn Trail.draw(self, pen: Pen) {
   pen.line_cap = :butt
   for age, step in @steps[max(@steps.size - visible_steps, 0)..].reversed() {

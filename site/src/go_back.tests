@@ -1,0 +1,176 @@
+// Going back to a ledge, by the key B and by its button.
+import test_tabs { BrowserTab, css, wait }
+import ./flights { fly, going_back_twice, hatchling_in_29, over_the_shelf }
+import ./helpers {
+  count_frames, day, facts, first_hop_record, open_after, pass_frames, progress, race_rows, rivals,
+  strokes, work,
+}
+
+with test_tabs
+
+// All that going back has to leave as it was.
+fn tallies(tab: BrowserTab) -> List<Text> {
+  tab.texts(css("#feathers, #daylight")) + strokes(tab) + work(tab)
+}
+
+// A hatchling that's over the water before The First Hop's finish, with Space down.
+fn open_at_90_percent() -> BrowserTab {
+  tab = open_after([])
+  count_frames(tab)
+  fly(tab, hatchling_in_29, until: 265)
+  expect progress(tab) == "90"
+  tab
+}
+
+test "each press of B goes back one ledge more, as far as the nest, and costs nothing" {
+  set_time_limit(4m)
+  tab = open_at_90_percent()
+  before = tallies(tab)
+  for percent in ["84", "75", "62", "56", "50", "0", "0"] {
+    tab.press("b")
+    expect progress(tab) == percent and tallies(tab) == before
+  }
+}
+
+test "from over the long shelf B goes to the nest, and the feathers that were caught stay gone" {
+  set_time_limit(4m)
+  tab = open_after([])
+  count_frames(tab)
+  for _ in 0..2 {
+    fly(tab, over_the_shelf)
+    expect progress(tab) == "30" and tab.texts(css("#feathers")) == ["4/16 feathers"]
+    tab.press("b")
+    expect progress(tab) == "0" and tab.texts(css("#feathers")) == ["4/16 feathers"]
+    pass_frames(10)
+  }
+}
+
+test "Space stays down through B, and letting go then springs off the ledge" {
+  set_time_limit(120s)
+  tab = open_after([])
+  count_frames(tab)
+  fly(tab, hatchling_in_29, until: 75)
+  expect strokes(tab) == ["3 flaps", "2 kicks"]
+  tab.press("b")
+  expect strokes(tab) == ["3 flaps", "2 kicks"] and progress(tab) == "0"
+  tab.key_up("space")
+  expect strokes(tab) == ["3 flaps", "3 kicks"]
+
+  // A spring leaves at 3.6 m/s, and a kick at the air would leave the chick where it stood.
+  pass_frames(5)
+  expect progress(tab) == "2"
+}
+
+test "holding B goes back once, and B does nothing with Control, Alt or Command, or in a pause" {
+  set_time_limit(4m)
+  tab = open_at_90_percent()
+  tab.key_down("b")
+  for _ in 0..20 {
+    pass_frames(1)
+    tab.key_repeat("b")
+  }
+
+  tab.key_up("b")
+  expect progress(tab) == "84"
+  for keys in ["ctrl+b", "alt+b", "meta+b", "p", "b"] {
+    tab.press(keys)
+    expect progress(tab) == "84"
+  }
+
+  expect tab.is_visible("Paused")
+  tab.key_down("up")
+  tab.press("shift+b")
+  expect progress(tab) == "75"
+}
+
+fn expect_b_to_do_nothing(tab: BrowserTab) {
+  before = tab.screen()
+  tab.press("b")
+  pass_frames(2)
+  expect tab.screen() == before
+}
+
+test "B does nothing on the title, the morning card, the list of races or a race's first card" {
+  expect_b_to_do_nothing(open_after([]))
+  tab = open_after([day(1, 1)])
+  for choice in ["Races", "The First Hop"] {
+    expect_b_to_do_nothing(tab)
+    tab.click(choice)
+  }
+
+  expect_b_to_do_nothing(tab)
+}
+
+// The progress bar at each frame, as a chick that has jumped from its nest falls in the river.
+fn fall_in(is_pressing_b: Bool) -> List<Text?> {
+  tab = open_after([])
+  count_frames(tab)
+  fly(tab, hatchling_in_29, until: 4)
+  var shown = List<Text?>()
+  for frame in 4..30 {
+    if is_pressing_b and 19 <= frame <= 25 { tab.press("b") }
+    shown.push(progress(tab))
+    pass_frames(1)
+  }
+
+  tab.close()
+  shown
+}
+
+test "B in the river changes neither where nor when the chick climbs out" {
+  set_time_limit(120s)
+  plain = fall_in(false)
+  expect plain[21] == "6" and plain[22] == "0"
+  expect fall_in(true) == plain
+}
+
+fn fly_back_twice(tab: BrowserTab) {
+  for (from, until) in [(0, 128), (128, 230)] {
+    fly(tab, going_back_twice, from: from, until: until)
+    tab.press("b")
+  }
+
+  fly(tab, going_back_twice, from: 230)
+}
+
+// How far to the right each line on the map goes. The map is 400 wide.
+fn map_lines(tab: BrowserTab) -> List<F64> {
+  paths = ["eagle", "lion"].map(half => tab.attribute(css("path.{half}"), "d") else "")
+  paths.join("").split('M').list()[1..].map(line => {
+    ends = line.split('L').list().map(end => end.cut(',').0.to_float() else panic("no x in {line}"))
+    ends[1] - ends[0]
+  })
+}
+
+test "a day that goes back twice has no splashes, no lines for its jumps, and counts as any other" {
+  set_time_limit(4m)
+  tab = open_after([])
+  tab.store(:local, "records", first_hop_record(26 * 120, 3))
+  count_frames(tab)
+  fly_back_twice(tab)
+  wait(2s)
+  expect facts(tab) == ["27.5 s (she took 23)", "10 of 16 feathers", "0 splashes"]
+
+  // A bump on the cliff sets the chick back by 0.1, and the shorter jump would be 7 long.
+  lines = map_lines(tab)
+  expect lines.size > 200 and lines.filter(length => length < -0.2) == []
+  expect_b_to_do_nothing(tab)
+  tab.click("Wake up")
+  tab.click("Races")
+  expect race_rows(tab)[0] == "The First Hop 23 s 26.0 s wings 100% legs 100% 10 of 16"
+}
+
+test "a best that went back does so again after a reload, and arrives at its time" {
+  set_time_limit(4m)
+  tab = open_after([])
+  count_frames(tab)
+  fly_back_twice(tab)
+  tab.store(:local, "journey", none)
+  tab.reload()
+  count_frames(tab)
+  tab.press("space")
+  pass_frames(274)
+  expect rivals(tab) == ["Mother has arrived", "Your best is ahead"]
+  pass_frames(1)
+  expect rivals(tab) == ["Mother has arrived", "Your best has arrived"]
+}
