@@ -88,6 +88,7 @@ view Page() {
 view Tools() {
   <div class="tools">
     if game.phase == :flying {
+      <GoBack/>
       <button class="icon" aria-label="Pause" on.click={game.pause()}>
         <Icon name={icons.pause}/>
       </button>
@@ -96,4 +97,21 @@ view Tools() {
       <Icon name={if sound.is_on { icons.volume_2 } else { icons.volume_x }}/>
     </button>
   </div>
+}
+
+// Only the keyboard goes by clicks. A finger makes none while another is holding the screen, and a
+// tap that ends a pause would click this button as it appeared.
+view GoBack() {
+  <button
+    class="icon"
+    aria-label="Go back"
+    title="Go back (B)"
+    on.pointerdown={if event.button == 0 { game.go_back() }}
+    on.click={if event.click_count == 0 { game.go_back() }}
+    // The mouse mustn't leave the focus here, and a held Enter mustn't click again and again.
+    on.mousedown={event.prevent_default()}
+    on.keydown.enter={if event.repeat { event.prevent_default() }}
+  >
+    <Icon name={icons.undo_2}/>
+  </button>
 }

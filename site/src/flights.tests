@@ -101,6 +101,16 @@ pub const with_a_splash = Plan {
   ],
 }
 
+// The Long Water, on wings of 117% and legs of 106%, until the chick is out of puff at 40%.
+pub const out_of_puff = Plan {
+  frames: 158,
+  beats: [
+    0, 8, 9, 96, 99, 100, 101, 102, 103, 104, 105, 106, 107, 109, 111, 113, 114, 115, 116, 118, 119,
+    120, 121, 123, 124, 125, 126, 127, 128, 129, 132, 133, 136, 137, 139, 140, 141, 144, 145, 146,
+    148, 149, 150, 151, 152, 153, 154, 155, 156, 157,
+  ],
+}
+
 // The Eyrie, after seven evenly split nights.
 pub const eyrie_in_31 = Plan {
   frames: 310,

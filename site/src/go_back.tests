@@ -1,10 +1,11 @@
 // Going back to a ledge, by the key B and by its button.
-import test_tabs { BrowserTab, css, wait }
-import ./flights { fly, going_back_twice, hatchling_in_29, over_the_shelf }
+import test_tabs { BoundingBox, BrowserTab, css, wait }
+import ./flights { fly, going_back_twice, hatchling_in_29, out_of_puff, over_the_shelf }
 import ./helpers {
-  count_frames, day, facts, first_hop_record, open_after, pass_frames, progress, race_rows, rivals,
-  strokes, work,
+  canvas, count_frames, day, facts, first_hop_record, old_save, open_after, pass_frames, progress,
+  race_rows, rivals, small_screens, start_race, strokes, work,
 }
+import ./rules/journey { Day }
 
 with test_tabs
 
@@ -173,4 +174,107 @@ test "a best that went back does so again after a reload, and arrives at its tim
   expect rivals(tab) == ["Mother has arrived", "Your best is ahead"]
   pass_frames(1)
   expect rivals(tab) == ["Mother has arrived", "Your best has arrived"]
+}
+
+fn open_race(days: [Day], stretch: Str) -> BrowserTab {
+  tab = open_after(days)
+  count_frames(tab)
+  start_race(tab, stretch)
+  tab
+}
+
+test "in a race, a tap on Go back rests the chick on the ledge with its puff back" {
+  set_time_limit(4m)
+  tab = open_race([day(1, 1), day(1, 0), day(0, 0)], "The Long Water")
+  fly(tab, out_of_puff, until: 157)
+  tab.key_up("space")
+  pass_frames(1)
+  expect progress(tab) == "40" and tab.is_visible("Out of puff! Glide or land")
+  before = tallies(tab)
+  expect before[..4] == ["3/18 feathers", "60 s of daylight", "25 flaps", "25 kicks"]
+  tab.tap("Go back")
+  expect progress(tab) == "27" and tallies(tab) == before
+  expect not tab.is_visible("Out of puff! Glide or land")
+  pass_frames(10)
+  expect progress(tab) == "27"
+}
+
+test "a click on Go back goes back once, and then Space only flaps and Enter does nothing" {
+  set_time_limit(4m)
+  tab = open_at_90_percent()
+  tab.key_up("space")
+  expect strokes(tab) == ["24 flaps", "24 kicks"]
+  tab.click("Go back")
+  expect progress(tab) == "84" and strokes(tab) == ["24 flaps", "24 kicks"]
+  tab.press("space")
+  tab.press("enter")
+  expect progress(tab) == "84" and strokes(tab) == ["25 flaps", "25 kicks"]
+
+  // From the keyboard the button is worked by Enter, once however long that's held.
+  tab.focus("Go back")
+  tab.key_down("enter")
+  tab.key_repeat("enter")
+  tab.key_up("enter")
+  tab.press("space")
+  expect progress(tab) == "75" and strokes(tab) == ["26 flaps", "26 kicks"]
+}
+
+test "a finger goes back once, even while another holds the screen, but not as it ends a pause" {
+  set_time_limit(4m)
+  tab = open_at_90_percent()
+  tab.press("m")
+  tab.key_up("space")
+  tab.tap("Go back")
+  expect progress(tab) == "84"
+  tab.finger_down(canvas, 100.0, 200.0, finger: 1)
+  tab.finger_down("Go back", 20.0, 20.0, finger: 2)
+  tab.finger_up(finger: 2)
+  expect progress(tab) == "75" and strokes(tab) == ["25 flaps", "24 kicks"]
+  tab.finger_up(finger: 1)
+
+  // The button comes back under the finger that ends the pause.
+  box = tab.bounding_box("Go back")
+  tab.tap("Pause")
+  expect not tab.is_visible("Go back")
+  tab.finger_down(canvas, box.x + 20.0, box.y + 20.0)
+  tab.finger_up()
+  expect progress(tab) == "75" and strokes(tab) == ["26 flaps", "26 kicks"]
+}
+
+fn open_with_many_feathers() -> BrowserTab {
+  tab = open_race(old_save, "The First Hop")
+  fly(tab, flights.in_25_with_15, until: 203)
+  expect tab.texts(css("#feathers")) == ["12/16 feathers"]
+  tab
+}
+
+test "Go back, Pause and Sound fit beside the readout, and nothing there covers anything else" {
+  set_time_limit(4m)
+  tab = match each("day", "longest title", "widest figures") {
+    "day" => open_after([])
+    "longest title" => open_race(List.filled(4, day(1, 1)), "The Giant's Stair")
+    else => open_with_many_feathers()
+  }
+
+  tab.press("up")
+  widths = [320, 360, 440, 441, 600, 601, 800].map(width => (width, 700))
+  for (width, height) in small_screens + widths {
+    tab.resize(width, height)
+    readout = tab.bounding_box(css(".readout"))
+    parts = tab.bounding_boxes(css(".readout > *")).filter(box => box.width > 0.0)
+    tools = ["Go back", "Pause", "Sound"].map(label => tab.bounding_box(label))
+    expect parts.size >= 3 and parts.all(box => is_inside(box, readout))
+    screen = BoundingBox { x: 0.0, y: 0.0, width: F64(width), height: F64(height) }
+    expect tools.all(box => is_inside(box, screen) and box.width >= 38.0 and box.y == readout.y)
+    for boxes in [parts, tools + [readout, tab.bounding_box(css(".advice"))]] {
+      for i, box in boxes { expect not boxes[..i].any(other => other.overlaps(box)) }
+    }
+  }
+}
+
+fn is_inside(inner: BoundingBox, outer: BoundingBox) -> Bool {
+  outer.x <= inner.x
+    and outer.y <= inner.y
+    and inner.x + inner.width <= outer.x + outer.width
+    and inner.y + inner.height <= outer.y + outer.height
 }

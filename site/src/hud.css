@@ -12,7 +12,7 @@
   inset: 0.6rem auto auto 0.6rem;
   display: flex;
   gap: 1rem;
-  width: min(38rem, 100% - 7.6rem);
+  width: min(38rem, 100% - 10.75rem);
   height: 2.75rem;
   padding-inline: 1rem;
 }
@@ -69,4 +69,16 @@
 .effort small { color: var(--faint) }
 
 @media (max-width: 600px) { .readout strong { display: none } }
-@media (max-width: 400px) { .racing { gap: 0.35rem; padding-inline: 0.5rem } }
+
+/* Beside three buttons there's no room for one row, so the bar goes under the figures. */
+@media (max-width: 440px) {
+  .readout {
+    flex-wrap: wrap;
+    gap: 0.15rem 0;
+    place-content: center space-between;
+    padding-inline: 0.5rem;
+  }
+
+  .readout p { gap: 0.2rem }
+  .readout progress { flex-basis: 100%; order: 1 }
+}

@@ -18,7 +18,7 @@ view Status() {
   live percent = (100.0 * game.flight.layout.progress(game.flight.chick.body.position.x)).floor()
   live daylight = (F64(daylight_seconds) - game.flight.seconds()).ceil()
 
-  <header class="readout see-through" class.racing={game.is_race}>
+  <header class="readout see-through">
     if game.is_race { <b>"Race"</b> }
     <strong>{game.stretch.title}</strong>
     <progress aria-label="The way to your mother" max="100" value={@percent}></progress>
