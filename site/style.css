@@ -164,6 +164,9 @@ h1, p, dl, dd { margin: 0 }
   .controls { gap: 0.3rem }
 }
 
+/* The pause card has the most to say, and would be too tall if it were any narrower. */
+@media (orientation: landscape) { .paused { min-width: min(22.7rem, 100% - 4.4rem) } }
+
 @media (max-height: 600px) and (orientation: portrait) { .sheet { max-height: calc(100% - 4.5rem) } }
 
 @media (prefers-reduced-motion: reduce) { * { animation: none !important } }

@@ -1,4 +1,5 @@
 // The cards that are shown while the chick is waiting to fly.
+import icons { Icon }
 import widgets/dialog
 import ./game
 import ./night { percent }
@@ -63,11 +64,17 @@ view Controls() {
       <dt>"Release"</dt>
       <dd>"The legs kick once. They swing your rump, or spring off any rock in reach."</dd>
     </div>
+    if game.phase == :paused {
+      <div>
+        <dt>"Go back"</dt>
+        <dd>"In flight, " <Icon name={icons.undo_2}/> " or B goes back a ledge."</dd>
+      </div>
+    }
   </dl>
 }
 
 pub view Paused() {
-  <section class="sheet see-through">
+  <section class="sheet paused see-through">
     <h1>
       if game.is_race { "Race paused" } else { "Paused" }
     </h1>

@@ -16,6 +16,15 @@ test "a mouse button that's let go over the pause button still kicks, and doesn'
   expect strokes(tab) == ["2 flaps", "2 kicks"] and not tab.is_visible("Paused")
 }
 
+test "the pause card mentions going back, and the title doesn't" {
+  tab = open_after([])
+  expect tab.texts(css(".controls dt")) == ["Press", "Release"]
+  tab.press("space")
+  tab.press("p")
+  expect tab.texts(css(".controls dt")) == ["Press", "Release", "Go back"]
+  expect tab.texts(css(".controls dd"))[2] == "In flight, or B goes back a ledge."
+}
+
 test "starting the day again forgets its work, and nothing grows" {
   tab = open_after([day(1, 0)])
   tab.press("space")
