@@ -7,6 +7,7 @@ header .prompt { padding: 0.5rem 1.4rem }
 
 .races :global(:is(th, td)) { padding: 0.3rem 0.5rem; background: #38273e; color: var(--cream) }
 .races :global(td) { height: auto }
+.races :global(tr) { --row-background: transparent }
 
 .choice {
   width: 100%;
