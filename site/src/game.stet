@@ -141,6 +141,10 @@ pub fn release(button: Button) {
 }
 
 pub fn go_back() {
+  claim Flight.go_back.calls.size == if old @phase == :flying { 1 } else { 0 }
+  claim Flight.press never called and Flight.release never called
+  claim @phase == old @phase and @flight.ticks == old @flight.ticks
+
   if @phase == :flying and @flight.go_back() { @scene.show_jump(@flight, screen()) }
 }
 

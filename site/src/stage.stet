@@ -35,9 +35,11 @@ fn hear_overlapping_click(event: PointerEvent) {
 }
 
 fn animate(canvas: HTMLCanvasElement) {
-  // The clock never presses or releases a button for the player. A replay only has its own flight.
+  // The clock never presses, releases or goes back for the player. A replay only has its own
+  // flight.
   claim never uses Flight.press except [Replay.step]
   claim never uses Flight.release except [Replay.step]
+  claim never uses Flight.go_back except [Replay.step]
 
   pen = canvas.get_context("2d") else return
   var last_frame = await Window.next_frame()

@@ -52,9 +52,39 @@ pub fn Layout.perch_behind(self, x: F64) -> Vector {
   (@ledges.last_where(ledge => ledge.left <= x) else @nest).takeoff()
 }
 
+// Each ledge has some width, the finish is ahead of the nest, and rounding can be followed. A test
+// checks that every stretch is like this.
+pub fn Layout.is_ordinary(self) -> Bool {
+  is_span(@start().x, @finish_line()) and @ledges.all(ledge => is_span(ledge.left, ledge.right))
+}
+
+fn is_span(left: F64, right: F64) -> Bool { -1e9 <= left and left + 1.0 <= right <= 1e9 }
+
 // Where a chick at `x` goes back to. It's the last ledge whose far edge it has passed.
 pub fn Layout.perch_passed(self, x: F64) -> Vector {
-  (@ledges.last_where(ledge => ledge.right < x) else @nest).takeoff()
+  claim if @is_ordinary() and x.abs() <= 1e9 { @progress(result.x) <= @progress(x) }
+
+  proof progress_starts_at_nest(self, x)
+  ledge = @ledges.last_where(it => it.right < x) else return @start()
+  proof takeoff_is_on(ledge)
+  proof progress_never_falls(self, ledge.takeoff().x, x)
+  ledge.takeoff()
+}
+
+proof fn takeoff_is_on(ledge: Ledge) {
+  claim if is_span(ledge.left, ledge.right) { ledge.left <= ledge.takeoff().x <= ledge.right }
+}
+
+proof fn progress_starts_at_nest(layout: Layout, x: F64) {
+  claim if layout.is_ordinary() and x.abs() <= 1e9 {
+    layout.progress(layout.start().x) <= 0.0 <= layout.progress(x)
+  }
+}
+
+proof fn progress_never_falls(layout: Layout, near: F64, far: F64) {
+  claim if layout.is_ordinary() and -1e9 <= near <= far <= 1e9 {
+    layout.progress(near) <= layout.progress(far)
+  }
 }
 
 pub fn Layout.hint_at(self, x: F64) -> Text { @hints.last_where(hint => hint.x <= x)?.text else "" }

@@ -48,6 +48,17 @@ pub type Flight {
   // Every flap has had its one kick, apart from those whose buttons are still down.
   claim @strokes.count(s => s.is_flap()) == @strokes.count(s => s.is_kick()) + @held.size
 
+  // Nothing gives back daylight, or puts back a feather that has been caught.
+  claim every method {
+    @ticks >= old @ticks
+      and identical(@layout, old @layout)
+      and every place: Vector { feathers_at(self, place) <= feathers_at(old self, place) }
+  }
+
+spec fn feathers_at(flight: Flight, place: Vector) -> Int {
+  flight.feathers_left.count(feather => identical(feather, place))
+}
+
 pub fn Flight.new(layout: Layout, build: Build) -> Flight {
   claim result.strokes.is_empty() and identical(result.chick.build, build)
 
@@ -119,6 +130,24 @@ pub fn Flight.release(edit self, button: Button) -> Stroke? {
 
 // Puts the chick on the last ledge that it has passed. Returns false if it's in the river.
 pub fn Flight.go_back(edit self) -> Bool {
+  spec from = old @chick.body.position.x
+  claim result == not old @is_swimming()
+  claim if not result { identical(self, old self) }
+  claim if result {
+    identical(@chick.body, Body { position: @layout.perch_passed(from) })
+      and @chick.puff == 1.0
+      and @jumps == old @jumps + [Jump { ticks: @ticks, strokes: @strokes.size }]
+  }
+
+  // The clock, feathers, strokes, splashes, held buttons and strength all stay as they were.
+  claim identical(self, Flight { ..old self, chick: @chick, jumps: @jumps })
+  claim identical(@chick.build, old @chick.build)
+
+  // It never raises the progress bar.
+  claim if @layout.is_ordinary() and from.abs() <= 1e9 {
+    @layout.progress(@chick.body.position.x) <= @layout.progress(from)
+  }
+
   if @is_swimming() { return false }
   @chick.body = Body { position: @layout.perch_passed(@chick.body.position.x) }
   @chick.puff = 1.0
@@ -198,6 +227,13 @@ pub fn Flight.step(edit self) -> List<Happening> {
 }
 
 fn Flight.catch_feathers(edit self) -> List<Happening> {
+  // A feather that's caught was still there, and is taken away.
+  claim @feathers_left.size == old @feathers_left.size - result.size
+  claim every happening in result {
+    happening is :caught_feather(place)
+      and feathers_at(self, place) == feathers_at(old self, place) - 1
+  }
+
   position = @chick.body.position
   index = @feathers_left.find_where(at => at.distance_to(position) < feather_range) else return []
   @chick.rest(0.12)

@@ -11,7 +11,10 @@ pub fn line_up(stretch: Stretch, records: Records) -> List<Rival> {
   mother = Rival { name: "Mother", replay: mothers_flight(stretch) }
   best = records.get(stretch)?.best else return [mother]
   cues = best.cues else return [mother]
-  [mother, Rival { name: "Your best", replay: Replay(stretch.layout(), best.build, cues, best.jumps) }]
+  [
+    mother,
+    Rival { name: "Your best", replay: Replay(stretch.layout(), best.build, cues, best.jumps) },
+  ]
 }
 
 pub fn Rival.has_arrived(self) -> Bool { @replay.flight.outcome() == :arrived }

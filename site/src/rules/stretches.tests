@@ -84,6 +84,7 @@ test "a body that has come to rest has no speed, wherever in the canyon it was d
 test "ledges and hints are in order, and no feather is buried in a rock" {
   layout = each(Stretch.all).layout()
   (perches, rocks) = (layout.perches(), layout.rocks())
+  expect layout.is_ordinary()
   for i in 1..perches.size { expect perches[i - 1].right < perches[i].left }
   for i in 1..layout.hints.size { expect layout.hints[i - 1].x < layout.hints[i].x }
   for feather in layout.feathers { expect rock.nearest_contact(rocks, feather, 25.0) is none }
