@@ -105,7 +105,6 @@ view GoBack() {
   <button
     class="icon"
     aria-label="Go back"
-    title="Go back (B)"
     on.pointerdown={if event.button == 0 { game.go_back() }}
     on.click={if event.click_count == 0 { game.go_back() }}
     // The mouse mustn't leave the focus here, and a held Enter mustn't click again and again.
