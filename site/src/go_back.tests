@@ -1,5 +1,5 @@
 // Going back to a ledge, by the key B and by its button.
-import test_tabs { BoundingBox, BrowserTab, css, wait }
+import test_tabs { BoundingBox, BrowserTab, css, role, wait }
 import ./flights { fly, going_back_twice, hatchling_in_29, out_of_puff, over_the_shelf }
 import ./helpers {
   canvas, count_frames, day, facts, first_hop_record, old_save, open_after, pass_frames, progress,
@@ -233,9 +233,10 @@ test "a finger goes back once, even while another holds the screen, but not as i
   tab.finger_up(finger: 1)
 
   // The button comes back under the finger that ends the pause.
-  box = tab.bounding_box("Go back")
+  button = role(:button, "Go back")
+  box = tab.bounding_box(button)
   tab.tap("Pause")
-  expect not tab.is_visible("Go back")
+  expect not tab.is_visible(button)
   tab.finger_down(canvas, box.x + 20.0, box.y + 20.0)
   tab.finger_up()
   expect progress(tab) == "75" and strokes(tab) == ["26 flaps", "26 kicks"]
