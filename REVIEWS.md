@@ -50,3 +50,69 @@ All three need a touch screen.
   records, a best of 33.3 s that went back once was shown by a rival that arrived in 28.7 s.
 - **The title can hide how to start.** In a 640 by 625 window, with a mouse, "Hold Space or the
   screen to fly" is wholly cut off, even on a first visit. No document names that size.
+
+## 2027-01-09, second review, at 989a645
+
+The code hasn't changed, so the findings above still stand. I looked where that review didn't, with
+the built site in Chromium: what covers the chick during a flight (all seven stretches, at eight
+sizes), pinches, sliding fingers, turning the phone, large fonts, another keyboard layout and a killed
+browser. I had no real phone, so touch was emulated.
+
+These were all fine:
+- The hatch dialog. Keys don't fly the chick behind it, and at 22 sizes **Hatch** is never under the
+  button that opened it, so a double tap can't erase a journey.
+- Frame rates from 24 to 240 a second, taps just beside Go back and Pause, and coming back by the
+  browser's Back button after the journey had changed.
+- The sound, which I measured and didn't hear. A day had one sound for each stroke, feather and
+  arrival, with no clipping, and none when muted.
+- The feathers. A search of flights showed that a hatchling with one button can catch every feather
+  of each stretch, dry and without going back, in under 47 s.
+
+### Bugs, worst first
+
+1. **On a phone held sideways, the hint hides the chick.**
+   - Input: at 568 by 260 or 667 by 320, which the tests both list, start The Long Water on day 3.
+     Hold for 0.7 s, let go, and at once hold again to glide, as the hint says.
+   - Right answer: the chick stays in sight, since the player steers by it and by its puff gauge.
+   - Seen: it flies behind the opaque hint, which can't be dismissed. At 568 by 260 it's hidden 2, 4
+     and 6 s into the flight, and at 667 by 320 after 2 and 6 s. With the mother's own presses, the
+     middle of the chick is behind a hint for this long:
+
+     | Screen | The First Hop | The Long Water | The Giant's Stair |
+     |-|-|-|-|
+     | 568 by 260 | 5.2 s of 23 | 12.2 s of 36 | 4.1 s of 28 |
+     | 667 by 320 | 0.4 s | 4.9 s | 2.8 s |
+     | 844 by 340 | never | 2.4 s | 2.2 s |
+
+     It never happened at 390 by 700, 320 by 450 or 1366 by 625. At 568 by 260, the panel of joules
+     also covers the low ledges ahead, such as the first one on The Long Water.
+2. **After a pinch on the night card, the next day is stuck zoomed in.**
+   - Input: at 390 by 700 with a touch screen, finish a day. Spread two fingers on the night card, as
+     if to read its small map, to about twice the size. Tap "Wake up", and pinch to zoom out again.
+   - Right answer: the whole game can be seen again. The same pinch does zoom out on the ending's card.
+   - Seen: the zoom stays, and the pinch starts the day with two flaps and two kicks. The flight shows
+     under a quarter of the picture, with Go back, Pause, Sound and the daylight off the screen.
+     Another pinch, a double tap and a reload all leave it zoomed in.
+3. **A press makes no flap while a finger that has slid on Go back is still down.**
+   - Input: in a flight at 390 by 700, put a finger on Go back and let it slide 16 pixels down, which
+     is still on the button. Before lifting it, hold the canyon with another finger. Lift the first
+     finger, and then the second.
+   - Right answer: one flap and one kick, as there are after a slide of 10 pixels. SPEC.md says "Each
+     press gives exactly one flap and each release exactly one kick."
+   - Seen: no flap and no kick. The second finger does nothing, even once the first has been lifted.
+
+### For the owner to decide
+
+- **A beat that runs on for two seconds past a day's finish skips the night.** With Space tapped three
+  times a second, the night card showed for one beat and the morning card for one, and then the next
+  day was under way. The night's map and figures can't be shown again. README.md does say that Space
+  works "Wake up", but a race's card waits for the beat to stop.
+- **A browser that's killed just after a night loses that day,** with no warning. Killed 3 s after the
+  first arrival, it reopened on the title. Killed after 15 s, it kept the day. `stet doc PAGES.saving`
+  names this gap, and README.md doesn't.
+- **B and P do nothing on a Russian keyboard layout,** though Space flies. I sent those two keys as
+  "и" and "з". The pause card still says that B goes back.
+- **The title hides how to start on a laptop too, if the browser's font is 24 pixels.** The prompt is
+  cut off at 1366 by 657 and at 960 by 950, and the card can't be scrolled. It fits with 20 pixels.
+- **Turning the phone upright in a pause leaves the chick off the screen** until just after the flight
+  goes on. I saw it going from 844 by 340 to 390 by 700, over The First Hop's long shelf.
