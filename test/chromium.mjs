@@ -1,0 +1,96 @@
+// Serves the built site to a Chromium of its own, for the scripts beside this file.
+import { spawn } from "node:child_process";
+import { once } from "node:events";
+import { mkdtempSync, readFile, rmSync } from "node:fs";
+import { createServer } from "node:http";
+import { tmpdir } from "node:os";
+import { extname, join } from "node:path";
+import { setTimeout as sleep } from "node:timers/promises";
+
+const types = { ".html": "text/html", ".js": "text/javascript", ".css": "text/css" };
+
+// Calls `steps` with a blank tab, and then closes everything.
+export async function withTab(steps) {
+  const server = createServer((request, response) => {
+    const path = join(process.env.SITE, request.url === "/" ? "index.html" : request.url);
+    readFile(path, (error, bytes) => {
+      const type = types[extname(path)] ?? "text/plain";
+      response.writeHead(error ? 404 : 200, { "content-type": type });
+      response.end(bytes);
+    });
+  }).listen(0, "127.0.0.1");
+  await once(server, "listening");
+
+  // Chromium's own sandbox won't start as root.
+  const profile = mkdtempSync(join(tmpdir(), "griffin-"));
+  const flags = ["--headless", "--remote-debugging-pipe", `--user-data-dir=${profile}`];
+  if (process.getuid() === 0) flags.push("--no-sandbox");
+  const chromium = spawn(process.env.CHROME_PATH ?? "chromium", flags, {
+    stdio: ["ignore", "ignore", "ignore", "pipe", "pipe"],
+    timeout: 300_000,
+  });
+  const closed = once(chromium, "close");
+
+  // Messages go each way as JSON that ends with a zero byte.
+  const replies = [];
+  let unread = "";
+  chromium.stdio[4].on("data", (chunk) => {
+    const messages = (unread + chunk).split("\0");
+    unread = messages.pop();
+    for (const reply of messages.map((text) => JSON.parse(text))) replies[reply.id]?.(reply);
+  });
+
+  async function send(method, params, sessionId) {
+    const id = replies.length;
+    chromium.stdio[3].write(JSON.stringify({ id, method, params, sessionId }) + "\0");
+    const died = closed.then(() => ({ error: { message: "Chromium has closed" } }));
+    const { result, error } = await Promise.race([new Promise((done) => replies.push(done)), died]);
+    if (error) throw new Error(`${method}: ${error.message}`);
+    return result;
+  }
+
+  try {
+    const { targetId } = await send("Target.createTarget", { url: "about:blank" });
+    const { sessionId } = await send("Target.attachToTarget", { targetId, flatten: true });
+    const url = `http://127.0.0.1:${server.address().port}/`;
+    await steps(new Tab(url, (method, params) => send(method, params, sessionId)));
+  } finally {
+    // Asking it to close, unlike killing it, stops its helpers from writing to the profile too.
+    await Promise.allSettled([send("Browser.close"), closed]);
+    server.close();
+    rmSync(profile, { recursive: true, force: true, maxRetries: 10 });
+  }
+}
+
+class Tab {
+  constructor(url, send) {
+    Object.assign(this, { url, send });
+  }
+
+  // Calls a function in the page, where it sees its arguments and nothing else of the script's.
+  async run(code, ...args) {
+    const expression = `(${code})(...${JSON.stringify(args)})`;
+    const options = { expression, awaitPromise: true, returnByValue: true };
+    const { result, exceptionDetails } = await this.send("Runtime.evaluate", options);
+    if (exceptionDetails) throw new Error(result.description);
+    return result.value;
+  }
+
+  async until(condition, ...args) {
+    while (!(await this.run(condition, ...args))) await sleep(20);
+  }
+
+  // The game is running once it has fitted the canvas to the window.
+  async open() {
+    await this.send("Page.navigate", { url: this.url });
+    await this.until(() => document.querySelector("canvas")?.width === innerWidth);
+  }
+
+  // The readout's counts, such as "2 flaps, 1 kick".
+  strokes() {
+    return this.run(() => {
+      const counts = [...document.querySelectorAll(".effort small")];
+      return counts.map((count) => count.textContent).join(", ");
+    });
+  }
+}
