@@ -83,7 +83,60 @@ class Tab {
   // The game is running once it has fitted the canvas to the window.
   async open() {
     await this.send("Page.navigate", { url: this.url });
-    await this.until(() => document.querySelector("canvas")?.width === innerWidth);
+    await this.until(async () => {
+      await window.passTicks?.(0);
+      return document.querySelector("canvas")?.width === innerWidth;
+    });
+  }
+
+  // Opens the page on a journey that has finished this many days, which its wings and legs shared.
+  async openAfter(count, work = { eagle: 1, lion: 1 }) {
+    const day = { has_arrived: true, ticks: 3660, feathers: 10, dunkings: 0, work };
+    await this.open();
+    await this.run((days) => {
+      localStorage.clear();
+      localStorage.muted = true;
+      localStorage.journey = JSON.stringify({ days });
+    }, Array(count).fill(day));
+    await this.open();
+  }
+
+  // Makes it a phone, with a touch screen.
+  async resize(width, height) {
+    const metrics = { width, height, deviceScaleFactor: 1, mobile: true };
+    await this.send("Emulation.setDeviceMetricsOverride", metrics);
+    await this.send("Emulation.setTouchEmulationEnabled", { enabled: true, maxTouchPoints: 5 });
+  }
+
+  // From the next page on, frames come only from `passTicks`, and paint nothing. So a whole day
+  // takes a moment, and is the same every time.
+  async stopTheClock() {
+    await this.runFirst(() => {
+      // Half a tick in hand keeps rounding from moving a press to another tick.
+      let [waiting, ticks, spare] = [[], 0, 0.5];
+      window.requestAnimationFrame = (callback) => waiting.push(callback);
+      window.passTicks = async (count) => {
+        ticks += count;
+        if (count > 0 && document.querySelector(".advice")) [ticks, spare] = [ticks + spare, 0];
+        for (const callback of waiting.splice(0)) callback((ticks * 1000) / 120);
+        await scheduler.postTask(() => {});
+      };
+
+      window.setSpace = (isDown) => {
+        const key = { key: " ", code: "Space", bubbles: true };
+        document.body.dispatchEvent(new KeyboardEvent(isDown ? "keydown" : "keyup", key));
+        return scheduler.postTask(() => {});
+      };
+
+      const pen = CanvasRenderingContext2D.prototype;
+      pen.fill = pen.stroke = pen.fillRect = () => {};
+    });
+  }
+
+  // Calls a function at the start of each later page.
+  async runFirst(code) {
+    await this.send("Page.enable");
+    await this.send("Page.addScriptToEvaluateOnNewDocument", { source: `(${code})()` });
   }
 
   // The readout's counts, such as "2 flaps, 1 kick".
