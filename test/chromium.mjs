@@ -89,15 +89,16 @@ class Tab {
     });
   }
 
-  // Opens the page on a journey that has finished this many days, which its wings and legs shared.
-  async openAfter(count, work = { eagle: 1, lion: 1 }) {
-    const day = { has_arrived: true, ticks: 3660, feathers: 10, dunkings: 0, work };
+  // Opens the page on a journey of evenly split nights, with this many stretches finished.
+  async openAfter(stretches, sunsets = 0) {
+    const day = { ticks: 3660, feathers: 10, dunkings: 0, work: { eagle: 1, lion: 1 } };
+    const days = (count, has_arrived) => Array(count).fill({ ...day, has_arrived });
     await this.open();
-    await this.run((days) => {
+    await this.run((journey) => {
       localStorage.clear();
       localStorage.muted = true;
-      localStorage.journey = JSON.stringify({ days });
-    }, Array(count).fill(day));
+      localStorage.journey = JSON.stringify(journey);
+    }, { days: [...days(sunsets, false), ...days(stretches, true)] });
     await this.open();
   }
 
@@ -122,9 +123,8 @@ class Tab {
         await scheduler.postTask(() => {});
       };
 
-      window.setSpace = (isDown) => {
-        const key = { key: " ", code: "Space", bubbles: true };
-        document.body.dispatchEvent(new KeyboardEvent(isDown ? "keydown" : "keyup", key));
+      window.sendKey = (type, code, key) => {
+        document.body.dispatchEvent(new KeyboardEvent(type, { code, key, bubbles: true }));
         return scheduler.postTask(() => {});
       };
 
