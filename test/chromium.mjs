@@ -129,7 +129,8 @@ class Tab {
       };
 
       const pen = CanvasRenderingContext2D.prototype;
-      pen.fill = pen.stroke = pen.fillRect = () => {};
+      const painting = "fill stroke fillRect fillText moveTo lineTo bezierCurveTo ellipse arc";
+      for (const name of painting.split(" ")) pen[name] = () => {};
     });
   }
 

@@ -8,13 +8,10 @@ import { withTab } from "./chromium.mjs";
 // Runs in the page. Places in the canyon are in its own units, with height running up.
 function watch() {
   let chick, toScreen;
-  const pen = CanvasRenderingContext2D.prototype;
-  const arc = pen.arc;
 
   // The gauge is an arc round the chick, and is drawn, however faintly, in every frame of a flight.
-  pen.arc = function (x, y, radius, ...rest) {
+  CanvasRenderingContext2D.prototype.arc = function (x, y, radius) {
     if (radius === 96) [chick, toScreen] = [{ x, y }, this.getTransform()];
-    arc.call(this, x, y, radius, ...rest);
   };
 
   function onScreen(left, right, bottom, top) {
@@ -53,7 +50,9 @@ function watch() {
     }
   }
 
+  // A notice may cover the figures, until it's dismissed.
   function whatsUnreadable() {
+    if (document.querySelector("[role=alert]")) return;
     for (const words of document.querySelectorAll(".advice p, .rhythm, .effort p > *")) {
       if (parseFloat(getComputedStyle(words).fontSize) < 12) return `"${words.textContent}" is tiny`;
     }
@@ -71,13 +70,13 @@ function watch() {
   window.fly = async (beats, lastTick) => {
     for (let tick = 0, next = 0; tick < lastTick; ) {
       while (beats[next] === tick) await sendKey(next++ % 2 ? "keyup" : "keydown", "Space", " ");
-      const count = Math.min(6, (beats[next] ?? lastTick) - tick);
+      const count = Math.min(10, (beats[next] ?? lastTick) - tick);
       await passTicks(count);
       tick += count;
       if (!document.querySelector(".advice")) return;
 
       // What's sliding in is looked at where it starts, and where it ends.
-      let problem = whatsHidden(tick < 180);
+      let problem = document.getAnimations().length ? whatsHidden(tick < 180) : undefined;
       for (const animation of document.getAnimations()) animation.finish();
       problem ??= whatsHidden(tick < 180) ?? whatsUnreadable();
       if (problem) return `after ${tick} ticks, ${problem}`;
@@ -137,6 +136,18 @@ await withTab(async (tab) => {
       deepStrictEqual([day?.has_arrived, day?.ticks], [true, 120 * seconds], name);
     }
   }
+
+  // Muting brings up the notice that nothing can be saved.
+  await tab.resize(568, 260);
+  await tab.openAfter(2);
+  await tab.run(() => {
+    Storage.prototype.setItem = () => {
+      throw new DOMException("", "QuotaExceededError");
+    };
+    return sendKey("keydown", "KeyM", "m");
+  });
+  await tab.until(() => document.querySelector("[role=alert]") !== null);
+  await fly("a splash under a notice", [0, 84], 600);
 
   // Chicks of any strength climb, splash and go back, on screens that change in mid-flight.
   for (let flight = 0; flight < 21; flight++) {

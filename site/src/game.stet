@@ -1,4 +1,5 @@
 // The state of the game, and the only way in for presses and releases.
+import page
 import storage
 import ./art/camera { Screen }
 import ./art/scene { Scene }
@@ -65,9 +66,17 @@ tested claim if @can_fly {
 // A race is only ever down a stretch that this chick has finished.
 tested claim if @is_race { @journey.has_finished(@stretch) }
 
+// The readouts are measured, since their size depends on the window and the browser's font. A
+// notice that a save has failed stays at the foot too, until it's dismissed.
 pub fn screen() -> Screen {
   (width, height) = Window.size()
-  Screen { width: F64(max(width, 1)), height: F64(max(height, 1)) }
+  at_foot = [".foot", "#notices:popover-open"].filter_map(part => page.rect(part))
+  Screen {
+    width: F64(max(width, 1)),
+    height: F64(max(height, 1)),
+    top: page.rect(".advice").map(box => box.y + box.height) else 0.0,
+    foot: at_foot.map(box => F64(height) - box.y).max() else 0.0,
+  }
 }
 
 task open_the_saved_day { wake() }
@@ -162,7 +171,7 @@ fn show_stroke(made: Stroke?) {
 }
 
 fn show_happening(happening: Happening) {
-  @scene.show_happening(happening)
+  @scene.show_happening(happening, @flight, screen())
   match happening {
     :caught_feather(_) => sound.play(:feather)
     :splashed => sound.play(:splash)

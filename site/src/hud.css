@@ -1,5 +1,4 @@
 .readout, .effort {
-  position: absolute;
   align-items: center;
   box-sizing: border-box;
   border-radius: 16px;
@@ -9,6 +8,7 @@
 }
 
 .readout {
+  position: absolute;
   inset: 0.6rem auto auto 0.6rem;
   display: flex;
   gap: 1rem;
@@ -23,7 +23,14 @@
 .readout b { padding: 0 0.45em; border-radius: 8px; background: var(--lion); color: #33202b }
 .late { color: #ff9d8f; font-weight: 700 }
 
-.advice { position: absolute; inset: 4.1rem 0.6rem auto; display: grid; justify-items: center }
+/* This and .foot keep their height as words come and go, so that the camera doesn't jump. */
+.advice {
+  position: absolute;
+  inset: 4.1rem 0.6rem auto;
+  display: grid;
+  place-items: start center;
+  min-height: 2.75rem;
+}
 
 .advice p {
   padding: 0.55rem 1.1rem;
@@ -33,15 +40,25 @@
   color: #33202b;
   font-size: 1.1rem;
   font-weight: 600;
+  line-height: 1.5;
   text-align: center;
-  animation: appear 0.3s ease-out;
+  animation: fade-in 0.3s ease-out;
+}
+
+@keyframes fade-in { from { opacity: 0 } }
+
+.foot {
+  position: absolute;
+  inset: auto 0.6rem 0.6rem;
+  display: flex;
+  flex-direction: column;
+  gap: 0.25rem;
+  align-items: center;
+  justify-content: end;
+  min-height: 5.25rem;
 }
 
 .rhythm {
-  position: absolute;
-  inset: auto 0 3.9rem;
-  width: fit-content;
-  margin-inline: auto;
   padding: 0.1rem 0.9rem;
   border-radius: 999px;
   background: var(--eagle);
@@ -54,12 +71,10 @@
 .rhythm.flailing, .rhythm.puffed { background: #ff9d8f }
 
 .effort {
-  inset: auto 0 0.6rem;
   display: grid;
   grid-template-columns: 7.5rem 1fr 7.5rem;
   gap: 0.5rem;
-  width: min(32rem, 100% - 1.2rem);
-  margin-inline: auto;
+  width: min(32rem, 100%);
   padding: 0.35rem 1rem;
   line-height: 1.25;
 }
@@ -68,7 +83,35 @@
 .effort p.lion { text-align: right }
 .effort small { color: var(--faint) }
 
+/* A long hint takes two lines. */
+@media (max-width: 42rem) { .advice { min-height: 4.4rem } }
+
 @media (max-width: 600px) { .readout strong { display: none } }
+
+/* A phone on its side has little height to spare, so the hint and the foot each get one thin line. */
+@media (max-height: 440px) and (min-width: 560px) {
+  .advice { top: 3.55rem; min-height: 1.5rem }
+  .advice p { padding: 0 0.8rem; font-size: 1rem }
+
+  .foot {
+    bottom: 0.2rem;
+    flex-direction: row-reverse;
+    justify-content: start;
+    min-height: 0;
+  }
+
+  .rhythm { padding: 0 0.6rem; font-size: 0.95rem; white-space: nowrap }
+
+  .effort {
+    grid-template-columns: auto minmax(1rem, 1fr) auto;
+    width: min(32rem, 100% - 12.5rem);
+    padding: 0.15rem 0.6rem;
+    font-size: 0.9rem;
+  }
+
+  .effort p { display: flex; gap: 0.4rem }
+  .effort small { font-size: inherit }
+}
 
 /* Beside three buttons there's no room for one row, so the bar goes under the figures. */
 @media (max-width: 440px) {

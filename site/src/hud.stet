@@ -1,4 +1,5 @@
-// What's shown over the canyon during a flight.
+// What's shown over the canyon during a flight. The camera keeps the chick between `.advice` and
+// `.foot`, so nothing may be put there.
 import icons { Icon }
 import ./game
 import ./rules/flight { daylight_seconds }
@@ -8,7 +9,10 @@ import ./split_bar { SplitBar }
 pub view Hud() {
   <Status/>
   if game.phase == :flying { <Advice/> }
-  <Effort/>
+  <div class="foot see-through">
+    if game.phase == :flying { <Rhythm/> }
+    <Effort/>
+  </div>
   <ul class="sr-only" aria-label="Rivals">
     for rival in game.rivals { <li>"{rival.name} {rival.standing(game.flight)}"</li> }
   </ul>
@@ -37,13 +41,17 @@ view Status() {
 
 view Advice() {
   live hint = game.flight.layout.hint_at(game.flight.chick.body.position.x)
-  live rhythm = rhythm_of(game.flight)
 
   <div class="advice see-through" role="status">
     if not @hint.is_empty() { <p key={@hint}>{@hint}</p> }
   </div>
+}
+
+view Rhythm() {
+  live rhythm = rhythm_of(game.flight)
+
   if @rhythm is some(rhythm) {
-    <p class="rhythm see-through {rhythm.name}" key={rhythm}>{rhythm.title}</p>
+    <p class="rhythm {rhythm.name}" key={rhythm}>{rhythm.title}</p>
   }
 }
 
@@ -52,7 +60,7 @@ view Effort() {
   live kicks = game.flight.strokes.count(stroke => stroke.is_kick())
   live work = game.flight.work()
 
-  <section class="effort see-through" aria-label="Work done on this flight">
+  <section class="effort" aria-label="Work done on this flight">
     <p class="eagle">
       <strong>"Eagle {@work.eagle.with_commas()} J"</strong>
       <small>{@flaps.with_noun("flap", "flaps")}</small>

@@ -141,6 +141,9 @@ pub fn Scene.show_flight(edit self, seconds: F64, screen: Screen, flight: Flight
   lead = at(0.25 * body.velocity.x, 0.3 * max(body.velocity.y, 0.0))
   wanted = Camera.following(@body.position + lead, screen)
   @camera += (wanted - @camera) * easing(3.5, seconds)
+
+  // However far it lags, it never loses the chick.
+  @camera = @camera.moved_to_show(Bounds.around(@body.position), screen)
 }
 
 pub fn Scene.show_rivals(edit self, seconds: F64, rivals: [Rival], ahead: F64) {
@@ -156,15 +159,15 @@ pub fn Scene.show_stroke(edit self, stroke: Stroke) {
   }
 }
 
-pub fn Scene.show_happening(edit self, happening: Happening) {
+pub fn Scene.show_happening(edit self, happening: Happening, flight: Flight, screen: Screen) {
   match happening {
     :caught_feather(place) => @specks.add(:glitter, place)
     :splashed => @specks.add(:spray, at(@body.position.x, 0.0))
-    :climbed_out => @veil = 0.6
+    :climbed_out => @show_jump(flight, screen)
   }
 }
 
-// The clock is running, so the camera cuts to a chick that has gone back, however far that is.
+// The clock is running, so the camera cuts to a chick that's back on a ledge, however far that is.
 pub fn Scene.show_jump(edit self, flight: Flight, screen: Screen) {
   @body = flight.chick.body
   @trail.skip_to(@body.position)
@@ -217,7 +220,7 @@ fn Scene.draw_canyon(self, pen: Pen, screen: Screen, flight: Flight) {
 
 // Their tags keep below the readout at the top, and below any hint under that.
 fn Scene.draw_rivals(self, pen: Pen, screen: Screen, layout: Layout) {
-  top = if layout.hint_at(@body.position.x).is_empty() { 54.0 } else { 110.0 }
+  top = if layout.hint_at(@body.position.x).is_empty() { 54.0 } else { max(screen.top, 54.0) }
   draw_ghosts(pen, @ghosts, @camera, screen, top, @clock, @ghost_opacity)
 }
 
