@@ -32,6 +32,19 @@ pub fn open_after(days: [Day]) -> BrowserTab {
   tab
 }
 
+// The same with a touch screen. The page is muted, since a test would wait on the sound that a finger
+// can't start until it lifts.
+pub fn open_phone_after(days: [Day], width: Int, height: Int) -> BrowserTab {
+  tab = open_blank_tab()
+  tab.add_touch_screen()
+  tab.resize(width, height)
+  tab.set_frame_rate(10)
+  tab.store(:local, "muted", "true")
+  tab.store(:local, "journey", saved(days))
+  tab.visit("/")
+  tab
+}
+
 // Keeps to one slow beat, which is enough to get down the first stretch, until night falls.
 pub fn fly_until_night(tab: BrowserTab) {
   for _ in 0..160 {

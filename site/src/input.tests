@@ -1,20 +1,11 @@
 // Keys, the mouse and fingers, on their way to becoming presses and releases.
 import random
-import test_tabs { BrowserTab, css, open_blank_tab, wait }
-import ./helpers { canvas, day, open_after, strokes }
+import test_tabs { BrowserTab, css, wait }
+import ./helpers { canvas, day, open_after, open_phone_after, strokes }
 
 with test_tabs
 
-// The page is muted, since a test would wait on the sound that a finger can't start until it lifts.
-fn open_with_touch() -> BrowserTab {
-  tab = open_blank_tab()
-  tab.store(:local, "muted", "true")
-  tab.add_touch_screen()
-  tab.resize(640, 400)
-  tab.set_frame_rate(10)
-  tab.visit("/")
-  tab
-}
+fn open_with_touch() -> BrowserTab { open_phone_after([], 640, 400) }
 
 test "two fingers that overlap each get a flap and a kick" {
   tab = open_with_touch()
