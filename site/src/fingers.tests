@@ -32,3 +32,57 @@ test "a second finger works Sound and Pause during a glide, and makes no flap" {
   tab.press("enter")
   expect is_sound_on(tab) and strokes(tab) == ["2 flaps", "2 kicks"]
 }
+
+// Each letter is a finger that lands on a button or the canyon, or in lower case lifts from it.
+const orders = ["BbCc", "BCbc", "BCcb", "CBbc", "CBcb", "CcBb"]
+
+// This is clear of every card on a screen of 390 by 700.
+fn land_on_canyon(tab: BrowserTab) { tab.finger_down(canvas, 100.0, 150.0, finger: 1) }
+
+test "in any order, a finger on a button works it once, and one on the canyon flaps and kicks once" {
+  set_time_limit(120s)
+  label = each("Pause", "Sound")
+  tab = open_phone_after([], 390, 700)
+  for order in orders {
+    tab.press("space")
+    (flaps, was_on) = (flap_count(tab) + 1, is_sound_on(tab))
+    for step in order.bytes {
+      match step {
+        'B' => tab.finger_down(role(:button, label), 19.0, 19.0, finger: 2)
+        'b' => tab.finger_up(finger: 2)
+        'C' => land_on_canyon(tab)
+        else => tab.finger_up(finger: 1)
+      }
+    }
+
+    expect strokes(tab) == ["{flaps} flaps", "{flaps} kicks"]
+    expect (is_sound_on(tab) != was_on) == (label == "Sound")
+    expect tab.is_visible("Paused") == (label == "Pause" and order.starts_with("C"))
+    wait(600ms)
+  }
+}
+
+fn flap_count(tab: BrowserTab) -> Int {
+  strokes(tab)[0].cut(' ').0.to_int() else panic("there's no count of flaps")
+}
+
+test "a tap that ends a pause never works a button that appears under it" {
+  tab = open_phone_after([], 390, 700)
+  tab.press("space")
+  box = tab.bounding_box(each("Go back", "Pause"))
+  tab.tap("Pause")
+  wait(1s)
+  tab.finger_down(canvas, box.x + 19.0, box.y + 19.0)
+  tab.finger_up()
+  expect not tab.is_visible("Paused") and strokes(tab) == ["2 flaps", "2 kicks"]
+}
+
+test "the mouse only works Pause or Sound if it's let go there" {
+  tab = open_phone_after([], 390, 700)
+  tab.press("space")
+  tab.hover(each("Pause", "Sound"))
+  tab.pointer_down()
+  tab.point_at(canvas, 100.0, 150.0)
+  tab.pointer_up()
+  expect not tab.is_visible("Paused") and not is_sound_on(tab)
+}
