@@ -89,18 +89,37 @@ view Tools() {
   <div class="tools">
     if game.phase == :flying {
       <GoBack/>
-      <button class="icon" aria-label="Pause" on.click={game.pause()}>
-        <Icon name={icons.pause}/>
-      </button>
+      <Tool aria-label="Pause" on.use={game.pause()}><Icon name={icons.pause}/></Tool>
     }
-    <button class="icon" aria-label="Sound" aria-pressed={sound.is_on} on.click={sound.toggle()}>
+    <Tool aria-label="Sound" aria-pressed={sound.is_on} on.use={sound.toggle()}>
       <Icon name={if sound.is_on { icons.volume_2 } else { icons.volume_x }}/>
-    </button>
+    </Tool>
   </div>
 }
 
-// Only the keyboard goes by clicks. A finger makes none while another is holding the screen, and a
-// tap that ends a pause would click this button as it appeared.
+// A finger works this as it lands, and its click is ignored. It makes none while another is holding
+// the screen, and a tap that ends a pause would click a button as it appeared.
+view Tool(children: view(), on.use, ...button) {
+  var is_click_awaited = false
+
+  <button
+    class="icon"
+    on.pointerdown={
+      @is_click_awaited = not event.touch
+      if event.touch { on.use() }
+    }
+    on.click={
+      // The keyboard's clicks have no count.
+      if @is_click_awaited or event.click_count == 0 { on.use() }
+      @is_click_awaited = false
+    }
+    ...
+  >
+    children()
+  </button>
+}
+
+// This is like a Tool, but the mouse too works it as it goes down.
 view GoBack() {
   <button
     class="icon"
