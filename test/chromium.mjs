@@ -134,6 +134,36 @@ class Tab {
     });
   }
 
+  // Puts a finger at each of `from`, slides them to `to`, and lifts them. A place is an [x, y].
+  async slide(from, to) {
+    const touch = (type, places) => {
+      const touchPoints = places.map(([x, y], id) => ({ x, y, id }));
+      return this.send("Input.dispatchTouchEvent", { type, touchPoints });
+    };
+    await touch("touchStart", from);
+    for (let step = 1; step <= 6 && to !== from; step++) {
+      const along = (place, i) => place.map((start, j) => start + ((to[i][j] - start) * step) / 6);
+      await touch("touchMove", from.map(along));
+    }
+
+    await touch("touchEnd", []);
+  }
+
+  async tap(place) {
+    const finger = [place];
+    await this.slide(finger, finger);
+  }
+
+  // The box of the element that matches, and has this text or label if that's given.
+  box(selector, label) {
+    return this.run((selector, label) => {
+      for (const animation of document.getAnimations()) animation.finish();
+      const matches = (it) => !label || label === (it.ariaLabel ?? it.textContent);
+      const element = [...document.querySelectorAll(selector)].find(matches);
+      return element?.getBoundingClientRect().toJSON();
+    }, selector, label);
+  }
+
   // Calls a function at the start of each later page.
   async runFirst(code) {
     await this.send("Page.enable");
