@@ -134,6 +134,17 @@ class Tab {
     });
   }
 
+  // Brings up the notice that nothing can be saved, by muting. The clock has to have been stopped.
+  async failToSave() {
+    await this.run(() => {
+      Storage.prototype.setItem = () => {
+        throw new DOMException("", "QuotaExceededError");
+      };
+      return sendKey("keydown", "KeyM", "m");
+    });
+    await this.until(() => document.querySelector("[role=alert]") !== null);
+  }
+
   // Puts a finger at each of `from`, slides them to `to`, and lifts them. A place is an [x, y].
   async slide(from, to) {
     const touch = (type, places) => {

@@ -137,16 +137,9 @@ await withTab(async (tab) => {
     }
   }
 
-  // Muting brings up the notice that nothing can be saved.
   await tab.resize(568, 260);
   await tab.openAfter(2);
-  await tab.run(() => {
-    Storage.prototype.setItem = () => {
-      throw new DOMException("", "QuotaExceededError");
-    };
-    return sendKey("keydown", "KeyM", "m");
-  });
-  await tab.until(() => document.querySelector("[role=alert]") !== null);
+  await tab.failToSave();
   await fly("a splash under a notice", [0, 84], 600);
 
   // Chicks of any strength climb, splash and go back, on screens that change in mid-flight.

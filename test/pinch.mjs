@@ -1,6 +1,6 @@
 #!/usr/bin/env node
-// No pinch leaves the game zoomed in. A page test's zoom ends when the fingers lift, so this drives
-// the built site in Chromium.
+// No pinch zooms the game in, though a swipe still scrolls a card. A page test's zoom ends when the
+// fingers lift, so this drives the built site in Chromium.
 import { deepStrictEqual } from "node:assert";
 import { setTimeout as sleep } from "node:timers/promises";
 import { withTab } from "./chromium.mjs";
@@ -23,7 +23,7 @@ await withTab(async (tab) => {
   async function endFlight() {
     await tab.run(async () => {
       for (const type of ["keydown", "keyup"]) await sendKey(type, "Space", " ");
-      for (let i = 0; i < 770; i++) await passTicks(12);
+      for (let i = 0; i < 800; i++) await passTicks(12);
     });
     await tab.until(() => document.querySelector(".sheet") !== null);
   }
@@ -50,6 +50,63 @@ await withTab(async (tab) => {
   await pinchAndFly("the list of races", ["The First Hop"]);
   await tab.openAfter(7);
   await pinchAndFly("the ending", ["Races", "The First Hop"]);
+
+  // Spreads two fingers from each button, and from a grid of other places. The canyon comes last,
+  // since a finger there starts a flight.
+  async function pinchEverywhere(name) {
+    await tab.box("main");
+    const places = await tab.run(() => {
+      const boxes = [...document.querySelectorAll("button")].map((it) => it.getBoundingClientRect());
+      const buttons = boxes.map((box) => [box.x + box.width / 2, box.y + box.height / 2]);
+      const grid = [100, 300].flatMap((x) => [150, 350, 550].map((y) => [x, y]));
+      const isSolid = (place) => document.elementFromPoint(...place)?.matches(":not(canvas)");
+      return [...grid.filter(isSolid), ...buttons.slice(-4).filter(isSolid), [100, 150]];
+    });
+    for (const [x, y] of places) {
+      await tab.slide([[x - 8, y], [x + 8, y]], [[20, 250], [370, 450]]);
+      if ((await zoom()) === 1) continue;
+      problems.push(`a pinch from ${[x, y].map(Math.round)} zooms ${name}`);
+      await tab.send("Emulation.setPageScaleFactor", { pageScaleFactor: 1 });
+    }
+  }
+
+  async function swipe(name) {
+    await tab.resize(568, 260);
+    const [x, y] = middle(await tab.box(".sheet"));
+    await tab.slide([[x, y + 60]], [[x, y - 60]]);
+    await sleep(300);
+    const isScrolled = () => [...document.querySelectorAll("main *")].some((it) => it.scrollTop > 0);
+    if (!(await tab.run(isScrolled))) problems.push(`a swipe doesn't scroll ${name}`);
+    await tab.resize(390, 700);
+  }
+
+  const press = (code, key) => tab.run((...args) => sendKey("keydown", ...args), code, key);
+  const steps = {
+    fly: () => press("Space", " "),
+    pause: () => press("KeyP", "p"),
+    end: endFlight,
+    failToSave: () => tab.failToSave(),
+  };
+
+  // Each screen has its stretches finished, the steps or buttons that lead to it, and whether it
+  // scrolls on a phone that's on its side.
+  for (const [name, stretches, way, scrolls] of [
+    ["the morning", 1, []],
+    ["a flight", 1, ["fly"]],
+    ["a notice", 1, ["fly", "failToSave"]],
+    ["a pause", 1, ["fly", "pause"]],
+    ["the question", 1, ["fly", "pause", "Hatch a new chick"]],
+    ["the night", 1, ["end"], true],
+    ["the ending", 7, [], true],
+    ["the list of races", 7, ["Races"], true],
+    ["a race's start", 1, ["Races", "The First Hop"]],
+    ["a race's end", 1, ["Races", "The First Hop", "end"]],
+  ]) {
+    await tab.openAfter(stretches);
+    for (const step of way) await (steps[step] ?? click)(step);
+    if (scrolls) await swipe(name);
+    await pinchEverywhere(name);
+  }
 
   deepStrictEqual(problems, []);
 });
