@@ -12,6 +12,9 @@
   --radius: 12px;
 }
 
+/* Nothing may zoom, since in a flight every finger is a flap, and none could zoom out again. */
+html { touch-action: pan-x pan-y }
+
 main {
   position: fixed;
   inset: 0;

@@ -102,9 +102,9 @@ class Tab {
     await this.open();
   }
 
-  // Makes it a phone, with a touch screen.
-  async resize(width, height) {
-    const metrics = { width, height, deviceScaleFactor: 1, mobile: true };
+  // Gives it a touch screen of this size. Unless it's `mobile`, it ignores the page's viewport tag.
+  async resize(width, height, mobile = true) {
+    const metrics = { width, height, deviceScaleFactor: 1, mobile };
     await this.send("Emulation.setDeviceMetricsOverride", metrics);
     await this.send("Emulation.setTouchEmulationEnabled", { enabled: true, maxTouchPoints: 5 });
   }

@@ -71,13 +71,13 @@ await withTab(async (tab) => {
   }
 
   async function swipe(name) {
-    await tab.resize(568, 260);
+    await tab.resize(568, 260, false);
     const [x, y] = middle(await tab.box(".sheet"));
     await tab.slide([[x, y + 60]], [[x, y - 60]]);
     await sleep(300);
     const isScrolled = () => [...document.querySelectorAll("main *")].some((it) => it.scrollTop > 0);
     if (!(await tab.run(isScrolled))) problems.push(`a swipe doesn't scroll ${name}`);
-    await tab.resize(390, 700);
+    await tab.resize(390, 700, false);
   }
 
   const press = (code, key) => tab.run((...args) => sendKey("keydown", ...args), code, key);
@@ -87,6 +87,9 @@ await withTab(async (tab) => {
     end: endFlight,
     failToSave: () => tab.failToSave(),
   };
+
+  // Not every browser obeys the viewport tag's limit, so the rest is tried without it.
+  await tab.resize(390, 700, false);
 
   // Each screen has its stretches finished, the steps or buttons that lead to it, and whether it
   // scrolls on a phone that's on its side.
