@@ -86,3 +86,17 @@ test "the mouse only works Pause or Sound if it's let go there" {
   tab.pointer_up()
   expect not tab.is_visible("Paused") and not is_sound_on(tab)
 }
+
+test "a press on the canyon flaps and kicks while another finger has slid on a button" {
+  tab = open_phone_after([], 390, 700)
+  tab.tap(canvas)
+  button = role(:button, each("Go back", "Sound"))
+  tab.finger_down(button, 19.0, 10.0, finger: 2)
+  tab.finger_move(button, 19.0, 26.0, finger: 2)
+  land_on_canyon(tab)
+  expect strokes(tab) == ["2 flaps", "1 kick"]
+  tab.finger_up(finger: 2)
+  expect strokes(tab) == ["2 flaps", "1 kick"]
+  tab.finger_up(finger: 1)
+  expect strokes(tab) == ["2 flaps", "2 kicks"]
+}

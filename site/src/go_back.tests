@@ -242,6 +242,19 @@ test "a finger goes back once, even while another holds the screen, but not as i
   expect progress(tab) == "75" and strokes(tab) == ["26 flaps", "26 kicks"]
 }
 
+test "a finger that slides on Go back goes back once, and another still flaps" {
+  set_time_limit(4m)
+  tab = open_at_90_percent()
+  tab.press("m")
+  tab.key_up("space")
+  tab.finger_down("Go back", 19.0, 10.0, finger: 1)
+  tab.finger_move("Go back", 19.0, 26.0, finger: 1)
+  tab.finger_down(canvas, 100.0, 200.0, finger: 2)
+  tab.finger_up(finger: 1)
+  tab.finger_up(finger: 2)
+  expect progress(tab) == "84" and strokes(tab) == ["25 flaps", "25 kicks"]
+}
+
 fn open_with_many_feathers() -> BrowserTab {
   tab = open_race(old_save, "The First Hop")
   fly(tab, flights.in_25_with_15, until: 203)
