@@ -1,6 +1,6 @@
 // Fingers that are on the buttons and the canyon at the same time.
 import test_tabs { BrowserTab, css, role, wait }
-import ./helpers { canvas, day, open_phone_after, strokes }
+import ./helpers { canvas, day, open_phone_after, start_race, strokes }
 
 with test_tabs
 
@@ -45,7 +45,7 @@ test "in any order, a finger on a button works it once, and one on the canyon fl
   tab = open_phone_after([], 390, 700)
   for order in orders {
     tab.press("space")
-    (flaps, was_on) = (flap_count(tab) + 1, is_sound_on(tab))
+    (flaps, was_on) = (stroke_counts(tab)[0] + 1, is_sound_on(tab))
     for step in order.bytes {
       match step {
         'B' => tab.finger_down(role(:button, label), 19.0, 19.0, finger: 2)
@@ -62,8 +62,8 @@ test "in any order, a finger on a button works it once, and one on the canyon fl
   }
 }
 
-fn flap_count(tab: BrowserTab) -> Int {
-  strokes(tab)[0].cut(' ').0.to_int() else panic("there's no count of flaps")
+fn stroke_counts(tab: BrowserTab) -> List<Int> {
+  strokes(tab).filter_map(count => count.cut(' ').0.to_int())
 }
 
 test "a tap that ends a pause never works a button that appears under it" {
@@ -99,4 +99,40 @@ test "a press on the canyon flaps and kicks while another finger has slid on a b
   expect strokes(tab) == ["2 flaps", "1 kick"]
   tab.finger_up(finger: 1)
   expect strokes(tab) == ["2 flaps", "2 kicks"]
+}
+
+// The screens on which a press on the canyon is a flap.
+type Setting = morning | flight | pause | race_start | notice
+
+fn set_up(tab: BrowserTab, setting: Setting) {
+  tab.reload()
+  if setting == :race_start { start_race(tab, "The First Hop") }
+  if setting is :flight | :pause | :notice { tab.press("space") }
+  if setting == :pause { tab.press("p") }
+  if setting == :notice {
+    tab.set_storage_full(true)
+    for _ in 0..2 { tab.press("m") }
+    expect tab.is_visible("Dismiss")
+  }
+
+  wait(600ms)
+}
+
+test "a finger that slides on any button never costs the canyon a press" {
+  set_time_limit(4m)
+  setting = each(Setting.all)
+  (page, strokes_before) = (css("html"), if setting is :morning | :race_start { 0 } else { 1 })
+  tab = open_phone_after([day(1, 1)], 390, 700)
+  set_up(tab, setting)
+  for box in tab.bounding_boxes(css("button")) {
+    set_up(tab, setting)
+    (x, y) = (box.x + box.width / 2.0, box.y + box.height / 2.0)
+    tab.finger_down(page, x, y, finger: 2)
+    tab.finger_move(page, x - 40.0, y + 20.0, finger: 2)
+    land_on_canyon(tab)
+    tab.finger_up(finger: 2)
+    expect stroke_counts(tab) == [strokes_before + 1, strokes_before]
+    tab.finger_up(finger: 1)
+    expect stroke_counts(tab) == [strokes_before + 1, strokes_before + 1]
+  }
 }
