@@ -12,8 +12,10 @@
   --radius: 12px;
 }
 
-/* Nothing may zoom, since in a flight every finger is a flap, and none could zoom out again. */
-html { touch-action: pan-x pan-y }
+/* Nothing may zoom, since in a flight every finger is a flap, and none could zoom out again. And once
+   the browser takes a finger for a scroll, the page hears no others. A box that can scroll gets that
+   back, so those that show while the canyon can be pressed have to refuse it again. */
+html, main, .see-through, #notices, #notices * { touch-action: none }
 
 main {
   position: fixed;
@@ -30,7 +32,6 @@ canvas {
   inset: 0;
   width: 100%;
   height: 100%;
-  touch-action: none;
 }
 
 h1, p, dl, dd { margin: 0 }

@@ -111,7 +111,7 @@ fn set_up(tab: BrowserTab, setting: Setting) {
   if setting == :pause { tab.press("p") }
   if setting == :notice {
     tab.set_storage_full(true)
-    for _ in 0..2 { tab.press("m") }
+    tab.press("m")
     expect tab.is_visible("Dismiss")
   }
 
