@@ -2,7 +2,7 @@
 import test_tabs { BoundingBox, BrowserTab, css, role, wait }
 import ./flights { fly, going_back_twice, hatchling_in_29, out_of_puff, over_the_shelf }
 import ./helpers {
-  canvas, count_frames, day, facts, first_hop_record, old_save, open_after, pass_frames, progress,
+  canvas, count_frames, day, facts, first_hop_record, is_inside, old_save, open_after, pass_frames, progress,
   race_rows, rivals, small_screens, start_race, strokes, work,
 }
 import ./rules/journey { Day }
@@ -284,11 +284,4 @@ test "Go back, Pause and Sound fit beside the readout, and nothing there covers 
       for i, box in boxes { expect not boxes[..i].any(other => other.overlaps(box)) }
     }
   }
-}
-
-fn is_inside(inner: BoundingBox, outer: BoundingBox) -> Bool {
-  outer.x <= inner.x
-    and outer.y <= inner.y
-    and inner.x + inner.width <= outer.x + outer.width
-    and inner.y + inner.height <= outer.y + outer.height
 }

@@ -1,6 +1,6 @@
 // Steps that the page's tests share.
 import json
-import test_tabs { BrowserTab, css, open_blank_tab, wait }
+import test_tabs { BoundingBox, BrowserTab, css, open_blank_tab, wait }
 import ./rules/growth { Halves }
 import ./rules/journey { Day, Journey }
 
@@ -104,4 +104,11 @@ pub fn choose_by_keys(tab: BrowserTab, target: Str) {
 
   expect tab.is_focused(target)
   tab.press("space")
+}
+
+pub fn is_inside(inner: BoundingBox, outer: BoundingBox) -> Bool {
+  outer.x <= inner.x
+    and outer.y <= inner.y
+    and inner.x + inner.width <= outer.x + outer.width
+    and inner.y + inner.height <= outer.y + outer.height
 }

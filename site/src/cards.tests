@@ -1,0 +1,62 @@
+// Every card's prompt and buttons can be reached, on any screen.
+import test_tabs { BoundingBox, BrowserTab, css, wait }
+import ./helpers {
+  canvas, day, facts, is_inside, open_phone_after, race_rows, saved, start_race, strokes,
+}
+
+with test_tabs
+
+const card = css(".sheet")
+const whole_page = css("html")
+
+fn shows_whole(tab: BrowserTab) -> Bool {
+  offers = tab.bounding_boxes(css(".sheet :is(.prompt, footer button, tr:last-child button)"))
+  offers.all(box => is_inside(box, tab.bounding_box(card)))
+    and is_inside(tab.bounding_box(card), tab.bounding_box(canvas))
+}
+
+// Slides a finger up the card, from this far above its foot.
+fn swipe(tab: BrowserTab, from: F64) {
+  box = tab.bounding_box(card)
+  x = box.x + box.width / 2.0
+  tab.finger_down(whole_page, x, box.y + box.height - from)
+  tab.finger_move(whole_page, x, box.y)
+  tab.finger_up()
+}
+
+// A second chick's morning, which has a best time to show.
+fn open_on_day(number: Int, width: Int, height: Int) -> BrowserTab {
+  tab = open_phone_after(List.filled(7, day(1, 1)), width, height)
+  tab.store(:local, "journey", saved(List.filled(number - 1, day(1, 1))))
+  wait(1s)
+  tab
+}
+
+fn pause(tab: BrowserTab) {
+  tab.press("space")
+  tab.press("p")
+  wait(1s)
+}
+
+test "on a small phone on its side, a morning with a best time shows Races, which can be tapped" {
+  tab = open_on_day(3, 568, 260)
+  expect facts(tab).last() == "Your best is 30.5 s" and shows_whole(tab)
+  tab.tap("Races")
+  expect race_rows(tab).size == 7 and strokes(tab) == []
+}
+
+test "on a small upright phone, the pause card shows its prompt and both buttons" {
+  tab = open_on_day(3, 320, 450)
+  pause(tab)
+  expect tab.texts(css(".sheet button")) == ["Start the day again", "Hatch a new chick"]
+  expect shows_whole(tab)
+}
+
+test "on a still shorter phone, a paused race's buttons can be reached, and it stays paused" {
+  tab = open_on_day(3, 320, 400)
+  start_race(tab, "The First Hop")
+  pause(tab)
+  if not shows_whole(tab) { swipe(tab, 100.0) }
+  expect shows_whole(tab) and tab.is_visible("Race paused")
+  expect strokes(tab) == ["1 flap", "1 kick"]
+}
