@@ -1,5 +1,7 @@
 import test_tabs { BrowserTab, css, open_blank_tab, open_tab, wait }
-import ./helpers { canvas, day, open_after, progress, saved, small_screens, strokes, work }
+import ./helpers {
+  canvas, day, open_after, open_phone_after, progress, saved, small_screens, strokes, work,
+}
 
 with test_tabs
 
@@ -157,14 +159,14 @@ test "the title and the flight's readouts fit a phone, upright or on its side" {
   expect daylight.x + daylight.width < pause.x
 }
 
-// Presses go through these cards to the canvas, so they can't be scrolled.
+// A touch screen is the harder case, since its buttons are taller.
 test "a card that waits for a press is never cut off, even on the smallest phones" {
   set_time_limit(120s)
 
   // A whole journey in the records gives each morning a best time to show too.
   days = each(0..7)
   has_best = days > 0 or each(false, true)
-  tab = open_after(List.filled(if has_best { 7 } else { 0 }, day(1, 1)))
+  tab = open_phone_after(List.filled(if has_best { 7 } else { 0 }, day(1, 1)), 640, 400)
   tab.store(:local, "journey", saved(List.filled(days, day(1, 1))))
   wait(1s)
   for is_paused in [false, true] {

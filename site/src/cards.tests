@@ -60,3 +60,59 @@ test "on a still shorter phone, a paused race's buttons can be reached, and it s
   expect shows_whole(tab) and tab.is_visible("Race paused")
   expect strokes(tab) == ["1 flap", "1 kick"]
 }
+
+type Card = title | morning | paused | race_start | race_paused | race_end | night | ending | races
+
+fn open_card(shown: Card) -> BrowserTab {
+  number = match shown {
+    :title => 1
+    :ending | :races => 8
+    else => 4
+  }
+
+  tab = open_on_day(number, 480, 200)
+  if shown == :races { tab.press_in("Races", "enter") }
+  if shown is :race_start | :race_paused | :race_end {
+    tab.press_in("Races", "enter")
+    tab.press_in("The First Hop", "enter")
+  }
+
+  if shown is :paused | :race_paused { pause(tab) }
+  if shown is :race_end | :night {
+    tab.press("space")
+    wait(78s)
+  }
+
+  wait(1s)
+  tab
+}
+
+test "on any screen, a finger or the mouse can reach all that a card offers, and starts no flight" {
+  set_time_limit(4m)
+  tab = open_card(each(Card.all))
+  before = (tab.texts(css("h1")), strokes(tab))
+  for (width, height) in [(568, 260), (320, 450), (640, 625), (480, 200), (280, 300)] {
+    for has_mouse in [false, true] {
+      // A card that fits is scrolled back to its top.
+      tab.resize(1000, 1400)
+      expect shows_whole(tab)
+      tab.resize(width, height)
+      wait(200ms)
+      for turn in 0..6 {
+        if shows_whole(tab) { break }
+
+        // The swipes begin at different heights, so that some are on a button.
+        if has_mouse {
+          tab.scroll_by(card, 0.0, 200.0)
+        } else {
+          swipe(tab, 20.0 + 15.0 * F64(turn))
+        }
+
+        wait(200ms)
+        expect (tab.texts(css("h1")), strokes(tab)) == before
+      }
+
+      expect shows_whole(tab)
+    }
+  }
+}
