@@ -15,7 +15,7 @@
 /* Nothing may zoom, since in a flight every finger is a flap, and none could zoom out again. And once
    the browser takes a finger for a scroll, the page hears no others. A box that can scroll gets that
    back, so those that show while the canyon can be pressed have to refuse it again. */
-html, main, .see-through, #notices, #notices * { touch-action: none }
+html, main, .waiting, #notices, #notices * { touch-action: none }
 
 main {
   position: fixed;
@@ -148,6 +148,8 @@ h1, p, dl, dd { margin: 0 }
   :root { font-size: 14px }
   .sheet { gap: 0.75rem; padding: 1.25rem }
   .sheet h1 { font-size: 1.8rem }
+  .sheet footer { row-gap: 0 }
+  .sheet footer button { padding-inline: 0.3rem }
 
   /* Someone who has a best time has read the title's blurb, so it makes room for that. */
   .familiar { display: none }
@@ -161,16 +163,23 @@ h1, p, dl, dd { margin: 0 }
   .prompt { padding: 0.5rem }
 }
 
-/* A see-through card can't be scrolled, so on the smallest screens it takes more of the picture. */
+/* On the smallest screens a card takes more of the picture, so that it needn't be scrolled. */
 @media (max-height: 350px) and (orientation: landscape) {
   .sheet { width: min(30rem, 56vw); gap: 0.4rem; padding-block: 0.6rem }
   .sheet h1 span { display: inline; font-size: 1em }
   .controls { gap: 0.3rem }
+  .waiting { gap: 0.3rem; padding-block: 0.5rem }
+  .waiting .blurb { line-height: 1.2 }
+  .waiting .facts { gap: 0.3rem; font-size: 0.9rem }
+  .waiting .facts li { padding: 0.1rem 0.55rem }
 }
 
 /* The pause card has the most to say, and would be too tall if it were any narrower. */
 @media (orientation: landscape) { .paused { min-width: min(22.7rem, 100% - 4.4rem) } }
 
-@media (max-height: 600px) and (orientation: portrait) { .sheet { max-height: calc(100% - 4.5rem) } }
+@media (max-height: 600px) and (orientation: portrait) {
+  .sheet { max-height: calc(100% - 4.5rem) }
+  .waiting { gap: 0.5rem; padding-block: 1rem }
+}
 
 @media (prefers-reduced-motion: reduce) { * { animation: none !important } }

@@ -5,11 +5,12 @@ import ./game
 import ./night { percent }
 import ./record_book
 import ./rules/stretches { Stretch }
+import ./waiting_card { WaitingCard }
 
 pub view Title() {
   has_best = record_book.all.get(game.stretch) is not none
 
-  <section class="sheet see-through">
+  <WaitingCard>
     <h1><span class="eagle">"Half Eagle,"</span>" "<span class="lion">"Half Lion"</span></h1>
     <p class="blurb" class.familiar={has_best}>
       "You have an eagle's wings, a lion's hindquarters and no agreement between them."
@@ -17,11 +18,11 @@ pub view Title() {
     <Controls/>
     if has_best { <ul class="facts"><BestTime/></ul> }
     <p class="prompt">"Hold " <kbd>"Space"</kbd> " or the screen to fly"</p>
-  </section>
+  </WaitingCard>
 }
 
 pub view Morning() {
-  <section class="sheet see-through">
+  <WaitingCard>
     <hgroup>
       <p class="eyebrow">
         "Day {game.day_number} · Stretch {Int(game.stretch) + 1} of {Stretch.all.size}"
@@ -34,7 +35,7 @@ pub view Morning() {
     if game.journey.has_finished(:first_hop) {
       <Choices><button class="ghost" on.click={game.open_races()}>"Races"</button></Choices>
     }
-  </section>
+  </WaitingCard>
 }
 
 // The chick's strength, and the times that it's up against.
@@ -74,7 +75,7 @@ view Controls() {
 }
 
 pub view Paused() {
-  <section class="sheet paused see-through">
+  <WaitingCard class="paused">
     <h1>
       if game.is_race { "Race paused" } else { "Paused" }
     </h1>
@@ -91,15 +92,16 @@ pub view Paused() {
         }
       }
     </Choices>
-  </section>
+  </WaitingCard>
 }
 
 // Space on one of these buttons presses it, and doesn't flap, so a click mustn't leave the focus
-// there.
+// there. A tap on one isn't a tap on the card.
 pub view Choices(children: view()) {
   <footer
     on.keydown={if event.code == "Space" { event.stop_propagation() }}
     on.mousedown={event.prevent_default()}
+    on.pointerdown={event.stop_propagation()}
   >
     children()
   </footer>

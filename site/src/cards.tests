@@ -63,14 +63,14 @@ test "on a still shorter phone, a paused race's buttons can be reached, and it s
 
 type Card = title | morning | paused | race_start | race_paused | race_end | night | ending | races
 
-fn open_card(shown: Card) -> BrowserTab {
+fn open_card(shown: Card, width: Int, height: Int) -> BrowserTab {
   number = match shown {
     :title => 1
     :ending | :races => 8
     else => 4
   }
 
-  tab = open_on_day(number, 480, 200)
+  tab = open_on_day(number, width, height)
   if shown == :races { tab.press_in("Races", "enter") }
   if shown is :race_start | :race_paused | :race_end {
     tab.press_in("Races", "enter")
@@ -87,9 +87,16 @@ fn open_card(shown: Card) -> BrowserTab {
   tab
 }
 
+test "on the two smallest phones, every card but the list of races opens with all that it offers" {
+  set_time_limit(8m)
+  (width, height) = each((568, 260), (320, 450))
+  expect shows_whole(open_card(each(Card.all.filter(shown => shown != :races)), width, height))
+}
+
 test "on any screen, a finger or the mouse can reach all that a card offers, and starts no flight" {
-  set_time_limit(4m)
-  tab = open_card(each(Card.all))
+  set_time_limit(8m)
+  shown = each(Card.all)
+  tab = open_card(shown, 480, 200)
   before = (tab.texts(css("h1")), strokes(tab))
   for (width, height) in [(568, 260), (320, 450), (640, 625), (480, 200), (280, 300)] {
     for has_mouse in [false, true] {
@@ -103,7 +110,7 @@ test "on any screen, a finger or the mouse can reach all that a card offers, and
 
         // The swipes begin at different heights, so that some are on a button.
         if has_mouse {
-          tab.scroll_by(card, 0.0, 200.0)
+          tab.scroll_by(if shown == :races { css("table") } else { card }, 0.0, 200.0)
         } else {
           swipe(tab, 20.0 + 15.0 * F64(turn))
         }
@@ -115,4 +122,42 @@ test "on any screen, a finger or the mouse can reach all that a card offers, and
       expect shows_whole(tab)
     }
   }
+}
+
+test "a press goes through a card that fits, and a tap or a click on one that doesn't also flies" {
+  height = each(260, 150)
+  tab = open_on_day(3, 568, height)
+  words = tab.bounding_box(css("h1"))
+  (x, y, has_mouse) = (words.x + 20.0, words.y + 10.0, each(false, true))
+  if has_mouse {
+    tab.point_at(whole_page, x, y)
+    tab.pointer_down()
+  } else {
+    tab.finger_down(whole_page, x, y)
+    tab.finger_move(whole_page, x + 3.0, y - 3.0)
+  }
+
+  expect strokes(tab).join(", ") == if height == 260 { "1 flap, 0 kicks" } else { "" }
+  if has_mouse { tab.pointer_up() } else { tab.finger_up() }
+  expect strokes(tab) == ["1 flap", "1 kick"]
+}
+
+test "a button on a card that has been scrolled works, and starts no flight" {
+  tab = open_on_day(3, 568, 150)
+  swipe(tab, 10.0)
+  if each(false, true) { tab.click("Races") } else { tab.tap("Races") }
+  expect race_rows(tab).size == 7 and strokes(tab) == []
+}
+
+test "a press on the canyon flaps and kicks while another finger is scrolling a card" {
+  tab = open_on_day(3, 568, 150)
+  top = tab.bounding_box(css("h1")).y
+  tab.finger_down(card, 100.0, 100.0, finger: 1)
+  tab.finger_move(card, 100.0, 50.0, finger: 1)
+  expect tab.bounding_box(css("h1")).y < top - 30.0
+  tab.finger_down(canvas, 50.0, 100.0, finger: 2)
+  tab.finger_up(finger: 1)
+  expect strokes(tab) == ["1 flap", "0 kicks"]
+  tab.finger_up(finger: 2)
+  expect strokes(tab) == ["1 flap", "1 kick"]
 }

@@ -2,8 +2,8 @@
 import test_tabs { BoundingBox, BrowserTab, css, role, wait }
 import ./flights { fly, going_back_twice, hatchling_in_29, out_of_puff, over_the_shelf }
 import ./helpers {
-  canvas, count_frames, day, facts, first_hop_record, is_inside, old_save, open_after, pass_frames, progress,
-  race_rows, rivals, small_screens, start_race, strokes, work,
+  canvas, count_frames, day, facts, first_hop_record, is_inside, old_save, open_after, pass_frames,
+  progress, race_rows, rivals, small_screens, start_race, strokes, work,
 }
 import ./rules/journey { Day }
 

@@ -32,8 +32,8 @@ pub fn open_after(days: [Day]) -> BrowserTab {
   tab
 }
 
-// The same with a touch screen. The page is muted, since a test would wait on the sound that a finger
-// can't start until it lifts.
+// The same with a touch screen. The page is muted, since a test would wait on the sound that a
+// finger can't start until it lifts.
 pub fn open_phone_after(days: [Day], width: Int, height: Int) -> BrowserTab {
   tab = open_blank_tab()
   tab.add_touch_screen()

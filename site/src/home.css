@@ -12,4 +12,11 @@
 
 .nights .eagle { text-align: right }
 
-@media (max-height: 460px) { .nights { max-height: 5.5rem; overflow-y: auto } }
+@media (max-height: 460px) {
+  .nights { max-height: 5.5rem; overflow-y: auto }
+
+  /* The buttons stay in sight while the rest scrolls behind them, which it couldn't in a grid. */
+  section.sheet { display: flex; flex-direction: column }
+  section > * { flex: none }
+  .pair { position: sticky; bottom: 0; background: #38273e; box-shadow: 0 0.9rem 0 1.25rem #38273e }
+}

@@ -1,4 +1,5 @@
 // The card that shows how the day went, and how its work is turned into growth.
+import browser
 import ./game
 import ./route_map { RouteMap }
 import ./rules/growth { Build, Halves, divide, nightly_growth }
@@ -9,7 +10,8 @@ import ./split_bar { SplitBar }
 pub view Night() {
   day = Day.of(game.flight)
 
-  <section class="sheet">
+  // If it's too tall, it opens at its foot. The focus doesn't scroll to a button that half shows.
+  <section class="sheet" on.mount={element.scroll_top = element.scroll_height}>
     <hgroup>
       <p class="eyebrow">"Night {game.day_number} · {game.stretch.title}"</p>
       <h1>{headline(day, game.stretch)}</h1>

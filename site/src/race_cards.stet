@@ -3,16 +3,17 @@ import ./cards
 import ./game
 import ./route_map { RouteMap }
 import ./rules/flight { tick }
+import ./waiting_card { WaitingCard }
 
 pub view Ready() {
-  <section class="sheet see-through">
+  <WaitingCard>
     <hgroup><p class="eyebrow">"Race"</p><h1>{game.stretch.title}</h1></hgroup>
     <cards.Prospects/>
     <p class="prompt">"Hold " <kbd>"Space"</kbd> " or the screen to fly"</p>
     <cards.Choices>
       <button class="ghost" on.click={game.open_races()}>"Back to the races"</button>
     </cards.Choices>
-  </section>
+  </WaitingCard>
 }
 
 pub view Finish() {
