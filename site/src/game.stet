@@ -70,7 +70,7 @@ tested claim if @is_race { @journey.has_finished(@stretch) }
 // notice that a save has failed stays at the foot too, until it's dismissed.
 pub fn screen() -> Screen {
   (width, height) = Window.size()
-  at_foot = [".foot", "#notices:popover-open"].filter_map(part => page.rect(part))
+  at_foot = [".foot", "#notices > *"].filter_map(part => page.rect(part))
   Screen {
     width: F64(max(width, 1)),
     height: F64(max(height, 1)),
