@@ -1,6 +1,6 @@
 import test_tabs { BrowserTab, css, open_blank_tab, open_tab, wait }
 import ./helpers {
-  canvas, day, open_after, open_phone_after, progress, saved, small_screens, strokes, work,
+  canvas, day, open_after, open_on_day, progress, small_screens, start_and_pause, strokes, work,
 }
 
 with test_tabs
@@ -166,15 +166,11 @@ test "a card that waits for a press is never cut off, even on the smallest phone
   // A whole journey in the records gives each morning a best time to show too.
   days = each(0..7)
   has_best = days > 0 or each(false, true)
-  tab = open_phone_after(List.filled(if has_best { 7 } else { 0 }, day(1, 1)), 640, 400)
-  tab.store(:local, "journey", saved(List.filled(days, day(1, 1))))
+  phone = (640, 400)
+  tab = if has_best { open_on_day(days + 1, phone: phone) } else { open_after([], phone: phone) }
   wait(1s)
   for is_paused in [false, true] {
-    if is_paused {
-      tab.press("space")
-      tab.press("p")
-    }
-
+    if is_paused { start_and_pause(tab) }
     for (width, height) in small_screens {
       tab.resize(width, height)
       (card, last) =

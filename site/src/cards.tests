@@ -1,7 +1,7 @@
 // Every card's prompt and buttons can be reached, on any screen.
 import test_tabs { BoundingBox, BrowserTab, css, wait }
 import ./helpers {
-  canvas, day, facts, is_inside, open_phone_after, race_rows, saved, start_race, strokes,
+  canvas, facts, is_inside, open_on_day, race_rows, start_and_pause, start_race, strokes,
 }
 
 with test_tabs
@@ -24,38 +24,24 @@ fn swipe(tab: BrowserTab, from: F64) {
   tab.finger_up()
 }
 
-// A second chick's morning, which has a best time to show.
-fn open_on_day(number: Int, width: Int, height: Int) -> BrowserTab {
-  tab = open_phone_after(List.filled(7, day(1, 1)), width, height)
-  tab.store(:local, "journey", saved(List.filled(number - 1, day(1, 1))))
-  wait(1s)
-  tab
-}
-
-fn pause(tab: BrowserTab) {
-  tab.press("space")
-  tab.press("p")
-  wait(1s)
-}
-
 test "on a small phone on its side, a morning with a best time shows Races, which can be tapped" {
-  tab = open_on_day(3, 568, 260)
+  tab = open_on_day(3, phone: (568, 260))
   expect facts(tab).last() == "Your best is 30.5 s" and shows_whole(tab)
   tab.tap("Races")
   expect race_rows(tab).size == 7 and strokes(tab) == []
 }
 
 test "on a small upright phone, the pause card shows its prompt and both buttons" {
-  tab = open_on_day(3, 320, 450)
-  pause(tab)
+  tab = open_on_day(3, phone: (320, 450))
+  start_and_pause(tab)
   expect tab.texts(css(".sheet button")) == ["Start the day again", "Hatch a new chick"]
   expect shows_whole(tab)
 }
 
 test "on a still shorter phone, a paused race's buttons can be reached, and it stays paused" {
-  tab = open_on_day(3, 320, 400)
+  tab = open_on_day(3, phone: (320, 400))
   start_race(tab, "The First Hop")
-  pause(tab)
+  start_and_pause(tab)
   if not shows_whole(tab) { swipe(tab, 100.0) }
   expect shows_whole(tab) and tab.is_visible("Race paused")
   expect strokes(tab) == ["1 flap", "1 kick"]
@@ -70,14 +56,14 @@ fn open_card(shown: Card, width: Int, height: Int) -> BrowserTab {
     else => 4
   }
 
-  tab = open_on_day(number, width, height)
+  tab = open_on_day(number, phone: (width, height))
   if shown == :races { tab.press_in("Races", "enter") }
   if shown is :race_start | :race_paused | :race_end {
     tab.press_in("Races", "enter")
     tab.press_in("The First Hop", "enter")
   }
 
-  if shown is :paused | :race_paused { pause(tab) }
+  if shown is :paused | :race_paused { start_and_pause(tab) }
   if shown is :race_end | :night {
     tab.press("space")
     wait(78s)
@@ -126,7 +112,7 @@ test "on any screen, a finger or the mouse can reach all that a card offers, and
 
 test "a press goes through a card that fits, and a tap or a click on one that doesn't also flies" {
   height = each(260, 150)
-  tab = open_on_day(3, 568, height)
+  tab = open_on_day(3, phone: (568, height))
   words = tab.bounding_box(css("h1"))
   (x, y, has_mouse) = (words.x + 20.0, words.y + 10.0, each(false, true))
   if has_mouse {
@@ -143,14 +129,14 @@ test "a press goes through a card that fits, and a tap or a click on one that do
 }
 
 test "a button on a card that has been scrolled works, and starts no flight" {
-  tab = open_on_day(3, 568, 150)
+  tab = open_on_day(3, phone: (568, 150))
   swipe(tab, 10.0)
   if each(false, true) { tab.click("Races") } else { tab.tap("Races") }
   expect race_rows(tab).size == 7 and strokes(tab) == []
 }
 
 test "a press on the canyon flaps and kicks while another finger is scrolling a card" {
-  tab = open_on_day(3, 568, 150)
+  tab = open_on_day(3, phone: (568, 150))
   top = tab.bounding_box(css("h1")).y
   tab.finger_down(card, 100.0, 100.0, finger: 1)
   tab.finger_move(card, 100.0, 50.0, finger: 1)

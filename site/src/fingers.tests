@@ -1,6 +1,6 @@
 // Fingers that are on the buttons and the canyon at the same time.
 import test_tabs { BrowserTab, css, role, wait }
-import ./helpers { canvas, day, open_phone_after, start_race, strokes }
+import ./helpers { canvas, day, open_after, start_and_pause, start_race, strokes }
 
 with test_tabs
 
@@ -12,7 +12,7 @@ fn tap_with_second_finger(tab: BrowserTab, label: Str) {
 }
 
 test "a second finger works Sound and Pause during a glide, and makes no flap" {
-  tab = open_phone_after([], 390, 700)
+  tab = open_after([], phone: (390, 700))
   tab.tap(canvas)
   tab.press("m")
   tab.finger_down(canvas, 100.0, 200.0)
@@ -42,7 +42,7 @@ fn land_on_canyon(tab: BrowserTab) { tab.finger_down(canvas, 100.0, 150.0, finge
 test "in any order, a finger on a button works it once, and one on the canyon flaps and kicks once" {
   set_time_limit(120s)
   label = each("Pause", "Sound")
-  tab = open_phone_after([], 390, 700)
+  tab = open_after([], phone: (390, 700))
   for order in orders {
     tab.press("space")
     (flaps, was_on) = (stroke_counts(tab)[0] + 1, is_sound_on(tab))
@@ -67,7 +67,7 @@ fn stroke_counts(tab: BrowserTab) -> List<Int> {
 }
 
 test "a tap that ends a pause never works a button that appears under it" {
-  tab = open_phone_after([], 390, 700)
+  tab = open_after([], phone: (390, 700))
   tab.press("space")
   box = tab.bounding_box(each("Go back", "Pause"))
   tab.tap("Pause")
@@ -78,7 +78,7 @@ test "a tap that ends a pause never works a button that appears under it" {
 }
 
 test "the mouse only works Pause or Sound if it's let go there" {
-  tab = open_phone_after([], 390, 700)
+  tab = open_after([], phone: (390, 700))
   tab.press("space")
   tab.hover(each("Pause", "Sound"))
   tab.pointer_down()
@@ -88,7 +88,7 @@ test "the mouse only works Pause or Sound if it's let go there" {
 }
 
 test "a press on the canyon flaps and kicks while another finger has slid on a button" {
-  tab = open_phone_after([], 390, 700)
+  tab = open_after([], phone: (390, 700))
   tab.tap(canvas)
   button = role(:button, each("Go back", "Sound"))
   tab.finger_down(button, 19.0, 10.0, finger: 2)
@@ -107,8 +107,8 @@ type Setting = morning | flight | pause | race_start | notice
 fn set_up(tab: BrowserTab, setting: Setting) {
   tab.reload()
   if setting == :race_start { start_race(tab, "The First Hop") }
-  if setting is :flight | :pause | :notice { tab.press("space") }
-  if setting == :pause { tab.press("p") }
+  if setting is :flight | :notice { tab.press("space") }
+  if setting == :pause { start_and_pause(tab) }
   if setting == :notice {
     tab.set_storage_full(true)
     tab.press("m")
@@ -122,7 +122,7 @@ test "a finger that slides on any button never costs the canyon a press" {
   set_time_limit(4m)
   setting = each(Setting.all)
   (page, strokes_before) = (css("html"), if setting is :morning | :race_start { 0 } else { 1 })
-  tab = open_phone_after([day(1, 1)], 390, 700)
+  tab = open_after([day(1, 1)], phone: (390, 700))
   set_up(tab, setting)
   for box in tab.bounding_boxes(css("button")) {
     set_up(tab, setting)

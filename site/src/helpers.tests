@@ -22,27 +22,37 @@ pub fn saved(days: [Day]) -> Text {
 }
 
 // Opens the page after these days, small and at a low frame rate so that a whole day passes
-// quickly.
-pub fn open_after(days: [Day]) -> BrowserTab {
+// quickly. `phone` is the size of a touch screen to open it on.
+pub fn open_after(days: [Day], phone: (Int, Int)? = none) -> BrowserTab {
   tab = open_blank_tab()
-  tab.resize(640, 400)
+  if phone is not none {
+    tab.add_touch_screen()
+
+    // A test would otherwise wait on the sound that a finger can't start until it lifts.
+    tab.store(:local, "muted", "true")
+  }
+
+  (width, height) = phone else (640, 400)
+  tab.resize(width, height)
   tab.set_frame_rate(10)
   tab.store(:local, "journey", saved(days))
   tab.visit("/")
   tab
 }
 
-// The same with a touch screen. The page is muted, since a test would wait on the sound that a
-// finger can't start until it lifts.
-pub fn open_phone_after(days: [Day], width: Int, height: Int) -> BrowserTab {
-  tab = open_blank_tab()
-  tab.add_touch_screen()
-  tab.resize(width, height)
-  tab.set_frame_rate(10)
-  tab.store(:local, "muted", "true")
-  tab.store(:local, "journey", saved(days))
-  tab.visit("/")
+// Opens a second chick's morning, which has a best time to show, once its card has slid in.
+pub fn open_on_day(number: Int, phone: (Int, Int)? = none) -> BrowserTab {
+  tab = open_after(List.filled(7, day(1, 1)), phone: phone)
+  tab.store(:local, "journey", saved(List.filled(number - 1, day(1, 1))))
+  wait(1s)
   tab
+}
+
+// Starts the flight with one flap and one kick, and pauses it until its card has slid in.
+pub fn start_and_pause(tab: BrowserTab) {
+  tab.press("space")
+  tab.press("p")
+  wait(1s)
 }
 
 // Keeps to one slow beat, which is enough to get down the first stretch, until night falls.

@@ -1,11 +1,11 @@
 // Keys, the mouse and fingers, on their way to becoming presses and releases.
 import random
 import test_tabs { BrowserTab, css, wait }
-import ./helpers { canvas, day, open_after, open_phone_after, strokes }
+import ./helpers { canvas, day, open_after, strokes }
 
 with test_tabs
 
-fn open_with_touch() -> BrowserTab { open_phone_after([], 640, 400) }
+fn open_with_touch() -> BrowserTab { open_after([], phone: (640, 400)) }
 
 test "two fingers that overlap each get a flap and a kick" {
   tab = open_with_touch()

@@ -1,5 +1,5 @@
 import test_tabs { css, wait }
-import ./helpers { canvas, day, heading, open_after, strokes }
+import ./helpers { canvas, day, heading, open_after, start_and_pause, strokes }
 
 with test_tabs
 
@@ -19,16 +19,14 @@ test "a mouse button that's let go over the pause button still kicks, and doesn'
 test "the pause card mentions going back, and the title doesn't" {
   tab = open_after([])
   expect tab.texts(css(".controls dt")) == ["Press", "Release"]
-  tab.press("space")
-  tab.press("p")
+  start_and_pause(tab)
   expect tab.texts(css(".controls dt")) == ["Press", "Release", "Go back"]
   expect tab.texts(css(".controls dd"))[2] == "In flight, or B goes back a ledge."
 }
 
 test "starting the day again forgets its work, and nothing grows" {
   tab = open_after([day(1, 0)])
-  tab.press("space")
-  tab.press("p")
+  start_and_pause(tab)
   tab.press_in("Start the day again", "space")
   expect heading(tab) == ["Day 2 · Stretch 2 of 7", "Stepping Stones"]
   expect tab.texts(css(".facts li")) == ["Wings 112%", "Legs 100%", "Your mother took 25 s"]
@@ -52,8 +50,7 @@ test "a chick is only replaced in mid-journey after a yes" {
 
 test "Space flies on after a click on Keep this one" {
   tab = open_after([day(1, 0)])
-  tab.press("space")
-  tab.press("p")
+  start_and_pause(tab)
   tab.click("Hatch a new chick")
   tab.click("Keep this one")
   wait(200ms)
@@ -64,9 +61,7 @@ test "Space flies on after a click on Keep this one" {
 test "the pause card's buttons can be reached on a small phone that's on its side" {
   tab = open_after([day(1, 0)])
   tab.resize(568, 260)
-  tab.press("space")
-  tab.press("p")
-  wait(1s)
+  start_and_pause(tab)
   (button, card) = (tab.bounding_box("Hatch a new chick"), tab.bounding_box(css(".sheet")))
   expect button.y + button.height <= card.y + card.height
 }

@@ -1,8 +1,8 @@
 import test_tabs { BrowserTab, css, open_tab, role, wait }
 import ./flights { Plan, fly }
 import ./helpers {
-  canvas, choose_by_keys, count_frames, day, facts, first_hop_record, heading, old_save, open_after,
-  pass_frames, race_rows, rivals, saved, small_screens, start_race, strokes,
+  canvas, choose_by_keys, count_frames, facts, first_hop_record, heading, old_save, open_after,
+  pass_frames, race_rows, rivals, saved, small_screens, start_and_pause, start_race, strokes,
 }
 
 with test_tabs
@@ -66,8 +66,7 @@ test "races set each record by itself and leave the journey alone, and a new chi
   expect facts(tab)[..2] == ["Wings 122%", "Legs 112%"]
   expect tab.stored(:local, "journey") == saved(old_save)
 
-  tab.press("space")
-  tab.press("p")
+  start_and_pause(tab)
   tab.click("Hatch a new chick")
   tab.click("Hatch")
   tab.reload()

@@ -3,7 +3,7 @@ import test_tabs { BrowserTab, css, wait }
 import ./flights { fly, hatchling_in_29 }
 import ./helpers {
   count_frames, day, facts, first_hop_record, heading, open_after, pass_frames, rivals, saved,
-  strokes,
+  start_and_pause,
 }
 
 with test_tabs
@@ -16,8 +16,7 @@ fn saved_record(tab: BrowserTab) -> (Int, Int)? {
 }
 
 fn hatch(tab: BrowserTab) {
-  tab.press("space")
-  tab.press("p")
+  start_and_pause(tab)
   tab.click("Hatch a new chick")
   expect tab.has_text(css("dialog"), "Your records will be kept.")
   tab.click("Hatch")
@@ -82,8 +81,7 @@ test "records that there was no room for are saved once there is" {
   tab.store(:local, "journey", saved([day(1, 1)]), is_heard: false)
   tab.set_storage_full(true)
   tab.reload()
-  tab.press("space")
-  tab.press("p")
+  start_and_pause(tab)
   tab.click("Hatch a new chick")
   tab.set_storage_full(false)
   tab.click("Hatch")
