@@ -1,7 +1,5 @@
 import test_tabs { BrowserTab, css, open_blank_tab, open_tab, wait }
-import ./helpers {
-  canvas, day, open_after, open_on_day, progress, small_screens, start_and_pause, strokes, work,
-}
+import ./helpers { canvas, day, open_after, progress, strokes, work }
 
 with test_tabs
 
@@ -144,40 +142,6 @@ test "muting is remembered, and Space still flies after the button has been clic
   expect tab.attribute("Sound", "aria-pressed") == "false"
   tab.press("m")
   expect tab.attribute("Sound", "aria-pressed") == "true"
-}
-
-test "the title and the flight's readouts fit a phone, upright or on its side" {
-  (width, height) = each((360, 640), (640, 360))
-  tab = open_tab("/")
-  tab.set_frame_rate(10)
-  tab.resize(width, height)
-  wait(1s)
-  prompt = tab.bounding_box(css(".prompt"))
-  expect prompt.x + prompt.width < F64(width) and prompt.y + prompt.height < F64(height)
-  tab.press("space")
-  (daylight, pause) = (tab.bounding_box(css("#daylight")), tab.bounding_box("Pause"))
-  expect daylight.x + daylight.width < pause.x
-}
-
-// A touch screen is the harder case, since its buttons are taller.
-test "a card that waits for a press is never cut off, even on the smallest phones" {
-  set_time_limit(120s)
-
-  // A whole journey in the records gives each morning a best time to show too.
-  days = each(0..7)
-  has_best = days > 0 or each(false, true)
-  phone = (640, 400)
-  tab = if has_best { open_on_day(days + 1, phone: phone) } else { open_after([], phone: phone) }
-  wait(1s)
-  for is_paused in [false, true] {
-    if is_paused { start_and_pause(tab) }
-    for (width, height) in small_screens {
-      tab.resize(width, height)
-      (card, last) =
-        (tab.bounding_box(css(".sheet")), tab.bounding_box(css(".sheet > :last-child")))
-      expect last.y + last.height <= card.y + card.height
-    }
-  }
 }
 
 test "random clicks, keys and reloads never break the page" {

@@ -1,7 +1,10 @@
-// Every card's prompt and buttons can be reached, on any screen.
-import test_tabs { BoundingBox, BrowserTab, css, wait }
+// Every card's prompt and buttons can be reached, on any screen. All tests of a card's fit are
+// here.
+import test_tabs { BrowserTab, css, role, wait }
+import ./flights { fly, in_25_with_15 }
 import ./helpers {
-  canvas, facts, is_inside, open_on_day, race_rows, start_and_pause, start_race, strokes,
+  canvas, count_frames, day, facts, is_inside, old_save, open_after, open_on_day, race_rows,
+  small_screens, start_and_pause, start_race, strokes,
 }
 
 with test_tabs
@@ -9,10 +12,25 @@ with test_tabs
 const card = css(".sheet")
 const whole_page = css("html")
 
+// A card's last part, its prompt and its buttons. Of the stretches to race, only the last counts.
+const offers = css(".sheet > :last-child, .sheet :is(.prompt, footer button, tr:last-child button)")
+
+// Whether the card is on the screen, with all that it offers in sight and nothing off to the side.
 fn shows_whole(tab: BrowserTab) -> Bool {
-  offers = tab.bounding_boxes(css(".sheet :is(.prompt, footer button, tr:last-child button)"))
-  offers.all(box => is_inside(box, tab.bounding_box(card)))
-    and is_inside(tab.bounding_box(card), tab.bounding_box(canvas))
+  box = tab.bounding_box(card)
+  is_inside(box, tab.bounding_box(canvas))
+    and tab.bounding_boxes(offers).all(offer => is_inside(offer, box))
+    and not tab.overflows_horizontally(css(".sheet, .readout"))
+}
+
+// At each size, `arrange` comes before the look.
+fn expect_whole_on_small_screens(tab: BrowserTab, arrange: fn()) {
+  wait(1s)
+  for (width, height) in small_screens {
+    tab.resize(width, height)
+    arrange()
+    expect shows_whole(tab)
+  }
 }
 
 // Slides a finger up the card, from this far above its foot.
@@ -24,18 +42,61 @@ fn swipe(tab: BrowserTab, from: F64) {
   tab.finger_up()
 }
 
+test "the title, each morning and their pauses show whole on the small screens" {
+  set_time_limit(4m)
+  number = each(1..=7)
+  has_best = number > 1 or each(false, true)
+
+  // A touch screen is the harder case, since its buttons are taller.
+  phone = if number > 2 or each(false, true) { some((640, 400)) } else { none }
+  tab = if has_best { open_on_day(number, phone: phone) } else { open_after([], phone: phone) }
+  expect_whole_on_small_screens(tab, () => {})
+  start_and_pause(tab)
+  expect_whole_on_small_screens(tab, () => {})
+}
+
+test "a race's start, pause and finish show whole on the small screens" {
+  set_time_limit(4m)
+  tab = open_after(old_save)
+  count_frames(tab)
+  start_race(tab, "The First Hop")
+  expect_whole_on_small_screens(tab, () => {})
+  fly(tab, in_25_with_15, until: 203)
+  tab.press("p")
+  expect_whole_on_small_screens(tab, () => {})
+  fly(tab, in_25_with_15, from: 203)
+  expect_whole_on_small_screens(tab, () => {})
+  tab.resize(568, 260)
+  expect tab.is_visible(role(:img, "A map of this flight"))
+}
+
+test "on the small screens, the focus brings the ending's buttons into sight" {
+  set_time_limit(120s)
+  tab = open_after(List.filled(7, day(1, 1)))
+  expect_whole_on_small_screens(tab, () => {
+    tab.focus("Sound")
+    tab.focus("Races")
+  })
+}
+
+test "on the small screens, the list of races only scrolls down, and Back stays in sight" {
+  set_time_limit(120s)
+  tab = open_after(List.filled(7, day(1, 1)))
+  tab.click("Races")
+  expect_whole_on_small_screens(tab, () => {
+    tab.focus("Back")
+    tab.focus("The Eyrie")
+    (box, table) = (tab.bounding_box(card), tab.bounding_box(css("table")))
+    expect table.x + table.width <= box.x + box.width
+    expect not box.overlaps(tab.bounding_box("Sound"))
+  })
+}
+
 test "on a small phone on its side, a morning with a best time shows Races, which can be tapped" {
   tab = open_on_day(3, phone: (568, 260))
   expect facts(tab).last() == "Your best is 30.5 s" and shows_whole(tab)
   tab.tap("Races")
   expect race_rows(tab).size == 7 and strokes(tab) == []
-}
-
-test "on a small upright phone, the pause card shows its prompt and both buttons" {
-  tab = open_on_day(3, phone: (320, 450))
-  start_and_pause(tab)
-  expect tab.texts(css(".sheet button")) == ["Start the day again", "Hatch a new chick"]
-  expect shows_whole(tab)
 }
 
 test "on a still shorter phone, a paused race's buttons can be reached, and it stays paused" {

@@ -280,6 +280,7 @@ test "Go back, Pause and Sound fit beside the readout, and nothing there covers 
     expect parts.size >= 3 and parts.all(box => is_inside(box, readout))
     screen = BoundingBox { x: 0.0, y: 0.0, width: F64(width), height: F64(height) }
     expect tools.all(box => is_inside(box, screen) and box.width >= 38.0 and box.y == readout.y)
+    expect tools.all(box => readout.x + readout.width < box.x)
     for boxes in [parts, tools + [readout, tab.bounding_box(css(".advice"))]] {
       for i, box in boxes { expect not boxes[..i].any(other => other.overlaps(box)) }
     }

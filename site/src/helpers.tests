@@ -94,8 +94,8 @@ pub const old_save: List<Day> = [
 ]
 
 pub const small_screens: List<(Int, Int)> = [
-  (568, 260), (568, 320), (568, 351), (640, 280), (667, 320), (320, 450), (320, 568),
-  (320, 601), (360, 560),
+  (568, 260), (568, 320), (568, 351), (640, 280), (640, 360), (667, 320), (320, 450),
+  (320, 568), (320, 601), (360, 560), (360, 640),
 ]
 
 pub fn race_rows(tab: BrowserTab) -> List<Text> { tab.texts(css(".races tbody tr")) }

@@ -1,8 +1,7 @@
 import test_tabs { css, wait }
 import ./flights { eyrie_in_31, fly }
 import ./helpers {
-  count_frames, day, facts, fly_until_night, heading, marks, open_after, saved, small_screens,
-  start_race,
+  count_frames, day, facts, fly_until_night, heading, marks, open_after, saved, start_race,
 }
 import ./rules/journey { Day }
 
@@ -77,18 +76,4 @@ test "the ending counts the times that the journey's days beat, which a race doe
   expect marks(tab) == 4
   tab.click("Back")
   expect tab.screen() == ending
-}
-
-test "the ending's buttons can be scrolled to on the smallest phones" {
-  set_time_limit(120s)
-  tab = open_after(List.filled(7, day(1, 1)))
-  wait(1s)
-  for (width, height) in small_screens {
-    tab.resize(width, height)
-    tab.focus("Sound")
-    tab.focus("Races")
-    (card, button) = (tab.bounding_box(css(".sheet")), tab.bounding_box("Races"))
-    expect button.y + button.height <= card.y + card.height + 1.0
-    expect not tab.overflows_horizontally(css(".sheet"))
-  }
 }

@@ -38,6 +38,7 @@ test "a chick is only replaced in mid-journey after a yes" {
   tab = open_after([day(1, 0)])
   tab.press("space")
   tab.press("escape")
+  expect tab.texts(css(".sheet button")) == ["Start the day again", "Hatch a new chick"]
   tab.click("Hatch a new chick")
   tab.press("up")
   tab.click("Keep this one")
@@ -56,12 +57,4 @@ test "Space flies on after a click on Keep this one" {
   wait(200ms)
   tab.press("space")
   expect strokes(tab) == ["2 flaps", "2 kicks"]
-}
-
-test "the pause card's buttons can be reached on a small phone that's on its side" {
-  tab = open_after([day(1, 0)])
-  tab.resize(568, 260)
-  start_and_pause(tab)
-  (button, card) = (tab.bounding_box("Hatch a new chick"), tab.bounding_box(css(".sheet")))
-  expect button.y + button.height <= card.y + card.height
 }

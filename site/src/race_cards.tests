@@ -2,7 +2,7 @@ import test_tabs { BrowserTab, css, open_tab, role, wait }
 import ./flights { Plan, fly }
 import ./helpers {
   canvas, choose_by_keys, count_frames, facts, first_hop_record, heading, old_save, open_after,
-  pass_frames, race_rows, rivals, saved, small_screens, start_and_pause, start_race, strokes,
+  pass_frames, race_rows, rivals, saved, start_and_pause, start_race, strokes,
 }
 
 with test_tabs
@@ -183,31 +183,6 @@ test "a chick that another tab has replaced doesn't go on racing" {
   tab.key_down("space")
   tab.store(:local, "journey", saved([]))
   expect tab.texts(css("h1")) == ["Half Eagle, Half Lion"]
-}
-
-fn expect_card_to_fit(tab: BrowserTab) {
-  wait(1s)
-  for (width, height) in small_screens {
-    tab.resize(width, height)
-    (card, last) = (tab.bounding_box(css(".sheet")), tab.bounding_box("Back to the races"))
-    expect last.y + last.height <= card.y + card.height
-    expect not tab.overflows_horizontally(css(".sheet, .readout"))
-  }
-}
-
-test "a race's cards and readout fit the smallest phones" {
-  set_time_limit(4m)
-  tab = open_after(old_save)
-  count_frames(tab)
-  start_race(tab, "The First Hop")
-  expect_card_to_fit(tab)
-  fly(tab, flights.in_25_with_15, until: 203)
-  tab.press("p")
-  expect_card_to_fit(tab)
-  fly(tab, flights.in_25_with_15, from: 203)
-  expect_card_to_fit(tab)
-  tab.resize(568, 260)
-  expect tab.is_visible(role(:img, "A map of this flight"))
 }
 
 // Flies a race to its finish, with Space still down, on a phone's screen.

@@ -1,7 +1,6 @@
-import test_tabs { css, in_row, wait }
+import test_tabs { css, in_row }
 import ./helpers {
-  canvas, choose_by_keys, day, heading, marks, old_save, open_after, race_rows, saved,
-  small_screens, strokes,
+  canvas, choose_by_keys, day, heading, marks, old_save, open_after, race_rows, saved, strokes,
 }
 
 with test_tabs
@@ -57,25 +56,4 @@ test "the ending has the list too, and goes back to the ending" {
   expect tab.count(css(".choice:enabled")) == 7
   tab.press("escape")
   expect heading(tab) == ["Home in 7 days", "A True Griffin"]
-}
-
-test "on the smallest phones the list only scrolls down, and Back stays in sight" {
-  set_time_limit(120s)
-  tab = open_after(List.filled(7, day(1, 1)))
-  tab.click("Races")
-  wait(1s)
-  for (width, height) in small_screens {
-    tab.resize(width, height)
-    tab.focus("Back")
-    tab.focus("The Eyrie")
-    card = tab.bounding_box(css(".sheet"))
-    for target in ["Back", "The Eyrie"] {
-      box = tab.bounding_box(target)
-      expect card.y <= box.y and box.y + box.height <= card.y + card.height <= F64(height)
-    }
-
-    table = tab.bounding_box(css("table"))
-    expect table.x + table.width <= card.x + card.width
-      and not card.overlaps(tab.bounding_box("Sound"))
-  }
 }
