@@ -3,14 +3,11 @@
 import test_tabs { BrowserTab, css, role, wait }
 import ./flights { fly, in_25_with_15 }
 import ./helpers {
-  canvas, count_frames, day, facts, is_inside, old_save, open_after, open_on_day, race_rows,
-  small_screens, start_and_pause, start_race, strokes,
+  canvas, card, count_frames, day, facts, is_inside, old_save, open_after, open_on_day, race_rows,
+  small_screens, start_and_pause, start_race, strokes, swipe_card,
 }
 
 with test_tabs
-
-const card = css(".sheet")
-const whole_page = css("html")
 
 // A card's last part, its prompt and its buttons. Of the stretches to race, only the last counts.
 const offers = css(".sheet > :last-child, .sheet :is(.prompt, footer button, tr:last-child button)")
@@ -31,15 +28,6 @@ fn expect_whole_on_small_screens(tab: BrowserTab, arrange: fn()) {
     arrange()
     expect shows_whole(tab)
   }
-}
-
-// Slides a finger up the card, from this far above its foot.
-fn swipe(tab: BrowserTab, from: F64) {
-  box = tab.bounding_box(card)
-  x = box.x + box.width / 2.0
-  tab.finger_down(whole_page, x, box.y + box.height - from)
-  tab.finger_move(whole_page, x, box.y)
-  tab.finger_up()
 }
 
 test "the title, each morning and their pauses show whole on the small screens" {
@@ -103,7 +91,7 @@ test "on a still shorter phone, a paused race's buttons can be reached, and it s
   tab = open_on_day(3, phone: (320, 400))
   start_race(tab, "The First Hop")
   start_and_pause(tab)
-  if not shows_whole(tab) { swipe(tab, 100.0) }
+  if not shows_whole(tab) { swipe_card(tab, 100.0) }
   expect shows_whole(tab) and tab.is_visible("Race paused")
   expect strokes(tab) == ["1 flap", "1 kick"]
 }
@@ -159,7 +147,7 @@ test "on any screen, a finger or the mouse can reach all that a card offers, and
         if has_mouse {
           tab.scroll_by(if shown == :races { css("table") } else { card }, 0.0, 200.0)
         } else {
-          swipe(tab, 20.0 + 15.0 * F64(turn))
+          swipe_card(tab, 20.0 + 15.0 * F64(turn))
         }
 
         wait(200ms)
@@ -169,42 +157,4 @@ test "on any screen, a finger or the mouse can reach all that a card offers, and
       expect shows_whole(tab)
     }
   }
-}
-
-test "a press goes through a card that fits, and a tap or a click on one that doesn't also flies" {
-  height = each(260, 150)
-  tab = open_on_day(3, phone: (568, height))
-  words = tab.bounding_box(css("h1"))
-  (x, y, has_mouse) = (words.x + 20.0, words.y + 10.0, each(false, true))
-  if has_mouse {
-    tab.point_at(whole_page, x, y)
-    tab.pointer_down()
-  } else {
-    tab.finger_down(whole_page, x, y)
-    tab.finger_move(whole_page, x + 3.0, y - 3.0)
-  }
-
-  expect strokes(tab).join(", ") == if height == 260 { "1 flap, 0 kicks" } else { "" }
-  if has_mouse { tab.pointer_up() } else { tab.finger_up() }
-  expect strokes(tab) == ["1 flap", "1 kick"]
-}
-
-test "a button on a card that has been scrolled works, and starts no flight" {
-  tab = open_on_day(3, phone: (568, 150))
-  swipe(tab, 10.0)
-  if each(false, true) { tab.click("Races") } else { tab.tap("Races") }
-  expect race_rows(tab).size == 7 and strokes(tab) == []
-}
-
-test "a press on the canyon flaps and kicks while another finger is scrolling a card" {
-  tab = open_on_day(3, phone: (568, 150))
-  top = tab.bounding_box(css("h1")).y
-  tab.finger_down(card, 100.0, 100.0, finger: 1)
-  tab.finger_move(card, 100.0, 50.0, finger: 1)
-  expect tab.bounding_box(css("h1")).y < top - 30.0
-  tab.finger_down(canvas, 50.0, 100.0, finger: 2)
-  tab.finger_up(finger: 1)
-  expect strokes(tab) == ["1 flap", "0 kicks"]
-  tab.finger_up(finger: 2)
-  expect strokes(tab) == ["1 flap", "1 kick"]
 }

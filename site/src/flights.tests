@@ -1,7 +1,7 @@
 // Flights for the page's tests to fly with the keyboard. They were found by a search, to have just
 // the times and feathers that the tests call for.
 import test_tabs { BrowserTab }
-import ./helpers { pass_frames }
+import ./helpers { count_frames, open_after, pass_frames, progress }
 
 // Space goes down and up in turn at the `beats`, and the flight is over after `frames`. Both are
 // counted in tenths of a second, so the tab has to be counting frames.
@@ -30,6 +30,15 @@ pub const hatchling_in_29 = Plan {
     170, 171, 173, 174, 186, 187, 195, 197, 199, 201, 203, 204, 206, 208, 210, 212, 214, 216, 234,
     236, 240, 242, 248, 250, 263, 264, 271, 272, 289,
   ],
+}
+
+// A hatchling that's over the water before The First Hop's finish, with Space down.
+pub fn open_at_90_percent() -> BrowserTab {
+  tab = open_after([])
+  count_frames(tab)
+  fly(tab, hatchling_in_29, until: 265)
+  expect progress(tab) == "90"
+  tab
 }
 
 // A hatchling's first 30% of The First Hop, which catches the first four feathers and no others.

@@ -1,8 +1,10 @@
-// Going back to a ledge, by the key B and by its button.
-import test_tabs { BoundingBox, BrowserTab, css, role, wait }
-import ./flights { fly, going_back_twice, hatchling_in_29, out_of_puff, over_the_shelf }
+// What going back to a ledge does. How its button is worked is in tools.tests.
+import test_tabs { BoundingBox, BrowserTab, css, wait }
+import ./flights {
+  fly, open_at_90_percent, going_back_twice, hatchling_in_29, out_of_puff, over_the_shelf,
+}
 import ./helpers {
-  canvas, count_frames, day, facts, first_hop_record, is_inside, old_save, open_after, pass_frames,
+  count_frames, day, facts, first_hop_record, is_inside, old_save, open_after, pass_frames,
   progress, race_rows, rivals, small_screens, start_race, strokes, work,
 }
 import ./rules/journey { Day }
@@ -12,15 +14,6 @@ with test_tabs
 // All that going back has to leave as it was.
 fn tallies(tab: BrowserTab) -> List<Text> {
   tab.texts(css("#feathers, #daylight")) + strokes(tab) + work(tab)
-}
-
-// A hatchling that's over the water before The First Hop's finish, with Space down.
-fn open_at_90_percent() -> BrowserTab {
-  tab = open_after([])
-  count_frames(tab)
-  fly(tab, hatchling_in_29, until: 265)
-  expect progress(tab) == "90"
-  tab
 }
 
 test "each press of B goes back one ledge more, as far as the nest, and costs nothing" {
@@ -197,62 +190,6 @@ test "in a race, a tap on Go back rests the chick on the ledge with its puff bac
   expect not tab.is_visible("Out of puff! Glide or land")
   pass_frames(10)
   expect progress(tab) == "27"
-}
-
-test "a click on Go back goes back once, and then Space only flaps and Enter does nothing" {
-  set_time_limit(4m)
-  tab = open_at_90_percent()
-  tab.key_up("space")
-  expect strokes(tab) == ["24 flaps", "24 kicks"]
-  tab.click("Go back")
-  expect progress(tab) == "84" and strokes(tab) == ["24 flaps", "24 kicks"]
-  tab.press("space")
-  tab.press("enter")
-  expect progress(tab) == "84" and strokes(tab) == ["25 flaps", "25 kicks"]
-
-  // From the keyboard the button is worked by Enter, once however long that's held.
-  tab.focus("Go back")
-  tab.key_down("enter")
-  tab.key_repeat("enter")
-  tab.key_up("enter")
-  tab.press("space")
-  expect progress(tab) == "75" and strokes(tab) == ["26 flaps", "26 kicks"]
-}
-
-test "a finger goes back once, even while another holds the screen, but not as it ends a pause" {
-  set_time_limit(4m)
-  tab = open_at_90_percent()
-  tab.press("m")
-  tab.key_up("space")
-  tab.tap("Go back")
-  expect progress(tab) == "84"
-  tab.finger_down(canvas, 100.0, 200.0, finger: 1)
-  tab.finger_down("Go back", 20.0, 20.0, finger: 2)
-  tab.finger_up(finger: 2)
-  expect progress(tab) == "75" and strokes(tab) == ["25 flaps", "24 kicks"]
-  tab.finger_up(finger: 1)
-
-  // The button comes back under the finger that ends the pause.
-  button = role(:button, "Go back")
-  box = tab.bounding_box(button)
-  tab.tap("Pause")
-  expect not tab.is_visible(button)
-  tab.finger_down(canvas, box.x + 20.0, box.y + 20.0)
-  tab.finger_up()
-  expect progress(tab) == "75" and strokes(tab) == ["26 flaps", "26 kicks"]
-}
-
-test "a finger that slides on Go back goes back once, and another still flaps" {
-  set_time_limit(4m)
-  tab = open_at_90_percent()
-  tab.press("m")
-  tab.key_up("space")
-  tab.finger_down("Go back", 19.0, 10.0, finger: 1)
-  tab.finger_move("Go back", 19.0, 26.0, finger: 1)
-  tab.finger_down(canvas, 100.0, 200.0, finger: 2)
-  tab.finger_up(finger: 1)
-  tab.finger_up(finger: 2)
-  expect progress(tab) == "84" and strokes(tab) == ["25 flaps", "25 kicks"]
 }
 
 fn open_with_many_feathers() -> BrowserTab {

@@ -5,6 +5,8 @@ import ./rules/growth { Halves }
 import ./rules/journey { Day, Journey }
 
 pub const canvas = css("canvas")
+pub const card = css(".sheet")
+pub const whole_page = css("html")
 
 pub fn strokes(tab: BrowserTab) -> List<Text> { tab.texts(css(".effort small")) }
 pub fn work(tab: BrowserTab) -> List<Text> { tab.texts(css(".effort strong")) }
@@ -114,6 +116,15 @@ pub fn choose_by_keys(tab: BrowserTab, target: Str) {
 
   expect tab.is_focused(target)
   tab.press("space")
+}
+
+// Slides a finger up the card, from this far above its foot.
+pub fn swipe_card(tab: BrowserTab, from: F64) {
+  box = tab.bounding_box(card)
+  x = box.x + box.width / 2.0
+  tab.finger_down(whole_page, x, box.y + box.height - from)
+  tab.finger_move(whole_page, x, box.y)
+  tab.finger_up()
 }
 
 pub fn is_inside(inner: BoundingBox, outer: BoundingBox) -> Bool {

@@ -1,11 +1,80 @@
-// Keys, the mouse and fingers, on their way to becoming presses and releases.
+// Keys, the mouse and fingers on the canyon, on their way to becoming presses and releases. Those
+// on the buttons in the corner are in tools.tests, and those on a card in waiting_card.tests.
 import random
-import test_tabs { BrowserTab, css, wait }
-import ./helpers { canvas, day, open_after, strokes }
+import test_tabs { BrowserTab, css, open_blank_tab, open_tab, wait }
+import ./helpers { canvas, day, open_after, strokes, work }
 
 with test_tabs
 
 fn open_with_touch() -> BrowserTab { open_after([], phone: (640, 400)) }
+
+test "the first press starts the flight with a flap, and its release kicks" {
+  tab = open_tab("/")
+  expect tab.texts(css("h1")) == ["Half Eagle, Half Lion"]
+  tab.key_down("space")
+  expect tab.count(css("h1")) == 0
+  expect strokes(tab) == ["1 flap", "0 kicks"] and work(tab) == ["Eagle 22 J", "Lion 0 J"]
+  tab.key_up("space")
+  expect strokes(tab) == ["1 flap", "1 kick"] and work(tab) == ["Eagle 22 J", "Lion 6 J"]
+  expect tab.attribute(css("i.eagle"), "style") == "flex-grow: 22;"
+  expect tab.attribute(css("i.lion"), "style") == "flex-grow: 6;"
+}
+
+test "a held key's repeats don't flap, and other keys do nothing" {
+  tab = open_tab("/")
+  tab.key_down("space")
+  tab.key_repeat("space")
+  tab.press("x")
+  wait(200ms)
+  tab.key_repeat("space")
+  expect strokes(tab) == ["1 flap", "0 kicks"]
+}
+
+test "two keys and the mouse can overlap, and each gets its flap and its kick" {
+  tab = open_tab("/")
+  tab.key_down("space")
+  tab.key_down("up")
+  tab.point_at(canvas, 200.0, 300.0)
+  tab.pointer_down()
+  tab.key_up("space")
+  expect strokes(tab) == ["3 flaps", "1 kick"]
+  tab.pointer_up()
+  tab.key_up("up")
+  expect strokes(tab) == ["3 flaps", "3 kicks"]
+}
+
+test "a click on the title flaps, but a right click doesn't" {
+  tab = open_tab("/")
+  tab.right_click(canvas)
+  expect tab.count(css("h1")) == 1
+  tab.point_at(canvas, 950.0, 400.0)
+  tab.pointer_down()
+  expect strokes(tab) == ["1 flap", "0 kicks"]
+}
+
+test "a tap is one flap and one kick, and so is a touch that's interrupted" {
+  tab = open_blank_tab()
+  tab.add_touch_screen()
+  tab.visit("/")
+  tab.tap(canvas)
+  expect strokes(tab) == ["1 flap", "1 kick"]
+  tab.finger_down(canvas, 200.0, 300.0)
+  tab.cancel_touch()
+  expect strokes(tab) == ["2 flaps", "2 kicks"]
+}
+
+test "leaving the tab pauses and lets go, and the late release isn't a second kick" {
+  tab = open_tab("/")
+  tab.key_down("space")
+  tab.hide()
+  tab.show()
+  expect tab.is_visible("Paused") and strokes(tab) == ["1 flap", "1 kick"]
+  tab.key_repeat("space")
+  tab.key_up("space")
+  expect tab.is_visible("Paused") and strokes(tab) == ["1 flap", "1 kick"]
+  tab.key_down("space")
+  expect not tab.is_visible("Paused") and strokes(tab) == ["2 flaps", "1 kick"]
+}
 
 test "two fingers that overlap each get a flap and a kick" {
   tab = open_with_touch()

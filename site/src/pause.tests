@@ -1,20 +1,7 @@
 import test_tabs { css, wait }
-import ./helpers { canvas, day, heading, open_after, start_and_pause, strokes }
+import ./helpers { day, heading, open_after, start_and_pause, strokes }
 
 with test_tabs
-
-test "a mouse button that's let go over the pause button still kicks, and doesn't pause" {
-  tab = open_after([])
-  tab.point_at(canvas, 200.0, 300.0)
-  tab.pointer_down()
-  tab.hover("Pause")
-  tab.pointer_up()
-  expect strokes(tab) == ["1 flap", "1 kick"] and not tab.is_visible("Paused")
-  tab.click("Pause")
-  expect strokes(tab) == ["1 flap", "1 kick"] and tab.is_visible("Paused")
-  tab.press("space")
-  expect strokes(tab) == ["2 flaps", "2 kicks"] and not tab.is_visible("Paused")
-}
 
 test "the pause card mentions going back, and the title doesn't" {
   tab = open_after([])

@@ -1,6 +1,9 @@
-// Fingers that are on the buttons and the canyon at the same time.
-import test_tabs { BrowserTab, css, role, wait }
-import ./helpers { canvas, day, open_after, start_and_pause, start_race, strokes }
+// Go back, Pause and Sound, as they're worked by fingers, the mouse and the keyboard.
+import test_tabs { BrowserTab, css, open_tab, role, wait }
+import ./flights { open_at_90_percent }
+import ./helpers {
+  canvas, day, open_after, progress, start_and_pause, start_race, strokes, whole_page,
+}
 
 with test_tabs
 
@@ -121,18 +124,99 @@ fn set_up(tab: BrowserTab, setting: Setting) {
 test "a finger that slides on any button never costs the canyon a press" {
   set_time_limit(4m)
   setting = each(Setting.all)
-  (page, strokes_before) = (css("html"), if setting is :morning | :race_start { 0 } else { 1 })
+  strokes_before = if setting is :morning | :race_start { 0 } else { 1 }
   tab = open_after([day(1, 1)], phone: (390, 700))
   set_up(tab, setting)
   for box in tab.bounding_boxes(css("button")) {
     set_up(tab, setting)
     (x, y) = (box.x + box.width / 2.0, box.y + box.height / 2.0)
-    tab.finger_down(page, x, y, finger: 2)
-    tab.finger_move(page, x - 40.0, y + 20.0, finger: 2)
+    tab.finger_down(whole_page, x, y, finger: 2)
+    tab.finger_move(whole_page, x - 40.0, y + 20.0, finger: 2)
     land_on_canyon(tab)
     tab.finger_up(finger: 2)
     expect stroke_counts(tab) == [strokes_before + 1, strokes_before]
     tab.finger_up(finger: 1)
     expect stroke_counts(tab) == [strokes_before + 1, strokes_before + 1]
   }
+}
+
+test "muting is remembered, and Space still flies after the button has been clicked" {
+  tab = open_tab("/")
+  expect tab.attribute("Sound", "aria-pressed") == "true"
+  tab.click("Sound")
+  tab.press("space")
+  expect strokes(tab) == ["1 flap", "1 kick"]
+  tab.reload()
+  expect tab.attribute("Sound", "aria-pressed") == "false"
+  tab.press("m")
+  expect tab.attribute("Sound", "aria-pressed") == "true"
+}
+
+test "a mouse button that's let go over the pause button still kicks, and doesn't pause" {
+  tab = open_after([])
+  tab.point_at(canvas, 200.0, 300.0)
+  tab.pointer_down()
+  tab.hover("Pause")
+  tab.pointer_up()
+  expect strokes(tab) == ["1 flap", "1 kick"] and not tab.is_visible("Paused")
+  tab.click("Pause")
+  expect strokes(tab) == ["1 flap", "1 kick"] and tab.is_visible("Paused")
+  tab.press("space")
+  expect strokes(tab) == ["2 flaps", "2 kicks"] and not tab.is_visible("Paused")
+}
+
+test "a click on Go back goes back once, and then Space only flaps and Enter does nothing" {
+  set_time_limit(4m)
+  tab = open_at_90_percent()
+  tab.key_up("space")
+  expect strokes(tab) == ["24 flaps", "24 kicks"]
+  tab.click("Go back")
+  expect progress(tab) == "84" and strokes(tab) == ["24 flaps", "24 kicks"]
+  tab.press("space")
+  tab.press("enter")
+  expect progress(tab) == "84" and strokes(tab) == ["25 flaps", "25 kicks"]
+
+  // From the keyboard the button is worked by Enter, once however long that's held.
+  tab.focus("Go back")
+  tab.key_down("enter")
+  tab.key_repeat("enter")
+  tab.key_up("enter")
+  tab.press("space")
+  expect progress(tab) == "75" and strokes(tab) == ["26 flaps", "26 kicks"]
+}
+
+test "a finger goes back once, even while another holds the screen, but not as it ends a pause" {
+  set_time_limit(4m)
+  tab = open_at_90_percent()
+  tab.press("m")
+  tab.key_up("space")
+  tab.tap("Go back")
+  expect progress(tab) == "84"
+  tab.finger_down(canvas, 100.0, 200.0, finger: 1)
+  tab.finger_down("Go back", 20.0, 20.0, finger: 2)
+  tab.finger_up(finger: 2)
+  expect progress(tab) == "75" and strokes(tab) == ["25 flaps", "24 kicks"]
+  tab.finger_up(finger: 1)
+
+  // The button comes back under the finger that ends the pause.
+  button = role(:button, "Go back")
+  box = tab.bounding_box(button)
+  tab.tap("Pause")
+  expect not tab.is_visible(button)
+  tab.finger_down(canvas, box.x + 20.0, box.y + 20.0)
+  tab.finger_up()
+  expect progress(tab) == "75" and strokes(tab) == ["26 flaps", "26 kicks"]
+}
+
+test "a finger that slides on Go back goes back once, and another still flaps" {
+  set_time_limit(4m)
+  tab = open_at_90_percent()
+  tab.press("m")
+  tab.key_up("space")
+  tab.finger_down("Go back", 19.0, 10.0, finger: 1)
+  tab.finger_move("Go back", 19.0, 26.0, finger: 1)
+  tab.finger_down(canvas, 100.0, 200.0, finger: 2)
+  tab.finger_up(finger: 1)
+  tab.finger_up(finger: 2)
+  expect progress(tab) == "84" and strokes(tab) == ["25 flaps", "25 kicks"]
 }
