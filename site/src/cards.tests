@@ -43,6 +43,17 @@ test "the title, each morning and their pauses show whole on the small screens" 
   expect_whole_on_small_screens(tab, () => {})
 }
 
+test "on a narrow or a short screen, the title's blurb makes way for a best time" {
+  has_best = each(false, true)
+  tab = if has_best { open_on_day(1) } else { open_after([]) }
+  for (width, height, has_room) in [
+    (1280, 621, true), (601, 900, true), (1280, 620, false), (600, 900, false),
+  ] {
+    tab.resize(width, height)
+    expect tab.is_visible(css(".blurb")) == (has_room or not has_best)
+  }
+}
+
 test "a race's start, pause and finish show whole on the small screens" {
   set_time_limit(4m)
   tab = open_after(old_save)

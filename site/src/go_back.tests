@@ -4,8 +4,8 @@ import ./flights {
   fly, open_at_90_percent, going_back_twice, hatchling_in_29, out_of_puff, over_the_shelf,
 }
 import ./helpers {
-  count_frames, day, facts, first_hop_record, is_inside, old_save, open_after, pass_frames,
-  progress, race_rows, rivals, small_screens, start_race, strokes, work,
+  count_frames, day, facts, first_hop_record, is_inside, map_lines, old_save, open_after,
+  pass_frames, progress, race_rows, rivals, small_screens, start_race, strokes, work,
 }
 import ./rules/journey { Day }
 
@@ -125,15 +125,6 @@ fn fly_back_twice(tab: BrowserTab) {
   }
 
   fly(tab, going_back_twice, from: 230)
-}
-
-// How far to the right each line on the map goes. The map is 400 wide.
-fn map_lines(tab: BrowserTab) -> List<F64> {
-  paths = ["eagle", "lion"].map(half => tab.attribute(css("path.{half}"), "d") else "")
-  paths.join("").split('M').list()[1..].map(line => {
-    ends = line.split('L').list().map(end => end.cut(',').0.to_float() else panic("no x in {line}"))
-    ends[1] - ends[0]
-  })
 }
 
 test "a day that goes back twice has no splashes, no lines for its jumps, and counts as any other" {

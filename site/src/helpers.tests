@@ -103,6 +103,15 @@ pub const small_screens: List<(Int, Int)> = [
 pub fn race_rows(tab: BrowserTab) -> List<Text> { tab.texts(css(".races tbody tr")) }
 pub fn marks(tab: BrowserTab) -> Int { tab.count(css("[aria-label='Beats her time']")) }
 
+// How far to the right each line on the map goes. The map is 400 wide.
+pub fn map_lines(tab: BrowserTab) -> List<F64> {
+  paths = ["eagle", "lion"].map(half => tab.attribute(css("path.{half}"), "d") else "")
+  paths.join("").split('M').list()[1..].map(line => {
+    ends = line.split('L').list().map(end => end.cut(',').0.to_float() else panic("no x in {line}"))
+    ends[1] - ends[0]
+  })
+}
+
 pub fn start_race(tab: BrowserTab, stretch: Str) {
   tab.click("Races")
   tab.click(stretch)

@@ -1,5 +1,8 @@
 import test_tabs { BrowserTab, css, wait }
-import ./helpers { canvas, day, fly_until_night, heading, open_after, saved, strokes, work }
+import ./helpers {
+  canvas, count_frames, day, facts, fly_until_night, heading, map_lines, open_after, pass_frames,
+  saved, strokes, work,
+}
 
 with test_tabs
 
@@ -38,6 +41,23 @@ test "at sunset the day's work becomes growth, which makes the next day's stroke
   expect heading(tab) == ["Day 2 · Stretch 1 of 7", "The First Hop"]
   tab.press("space")
   expect strokes(tab) == ["1 flap", "1 kick"] and work(tab) == ["Eagle 26 J", "Lion 6 J"]
+}
+
+test "a night after one jump into the river has one splash, and no line back to the nest" {
+  set_time_limit(120s)
+  tab = open_after([])
+  count_frames(tab)
+  tab.key_down("space")
+  pass_frames(3)
+  tab.key_up("space")
+  pass_frames(750)
+  wait(2s)
+  expect heading(tab)[1] == "The sun set first"
+  expect facts(tab) == ["75.0 s", "1 of 16 feathers", "1 splash"]
+  expect tab.texts(css(".growth .eagle > *"))[..2] == ["Eagle +31", "22 J of flapping"]
+  expect tab.texts(css(".growth .lion > *"))[..2] == ["Lion +69", "48 J of kicking"]
+  lines = map_lines(tab)
+  expect lines.size > 10 and lines.all(length => length >= 0.0)
 }
 
 test "reaching her leads on to the next stretch, and a reload at night grows the chick only once" {

@@ -1,7 +1,7 @@
 import test_tabs { BrowserTab, css, open_tab, role, wait }
 import ./flights { Plan, fly }
 import ./helpers {
-  canvas, choose_by_keys, count_frames, facts, first_hop_record, heading, old_save, open_after,
+  canvas, choose_by_keys, count_frames, day, facts, first_hop_record, heading, old_save, open_after,
   pass_frames, race_rows, rivals, saved, start_and_pause, start_race, strokes,
 }
 
@@ -86,6 +86,20 @@ test "races set each record by itself and leave the journey alone, and a new chi
   tab.click("Races")
   expect race_rows(tab)[1] == "Stepping Stones 25 s 24.0 s wings 117% legs 106% 9 of 18"
   expect tab.is_disabled("Stepping Stones")
+}
+
+test "a race that beats her time but not the best says so, and Escape leaves its card up" {
+  set_time_limit(4m)
+  tab = open_after(List.filled(7, day(1, 1)))
+  count_frames(tab)
+  start_race(tab, "The Eyrie")
+  fly(tab, flights.eyrie_in_31)
+  wait(2s)
+  expect heading(tab)[1] == "You beat her time!" and facts(tab)[0] == "31.0 s"
+  expect gaps(tab) == ["3.0 s ahead of your mother", "0.5 s behind your earlier best"]
+  shown = tab.screen()
+  tab.press("escape")
+  expect tab.screen() == shown
 }
 
 // Calls `look` every second or so, and pauses for ten seconds on the way if it's told to.

@@ -1,8 +1,8 @@
 // Go back, Pause and Sound, as they're worked by fingers, the mouse and the keyboard.
 import test_tabs { BrowserTab, css, open_tab, role, wait }
-import ./flights { open_at_90_percent }
+import ./flights { fly, hatchling_in_29, open_at_90_percent }
 import ./helpers {
-  canvas, day, open_after, progress, start_and_pause, start_race, strokes, whole_page,
+  canvas, count_frames, day, open_after, progress, start_and_pause, start_race, strokes, whole_page,
 }
 
 with test_tabs
@@ -219,4 +219,32 @@ test "a finger that slides on Go back goes back once, and another still flaps" {
   tab.finger_up(finger: 1)
   tab.finger_up(finger: 2)
   expect progress(tab) == "84" and strokes(tab) == ["25 flaps", "25 kicks"]
+}
+
+test "the left button works Go back as it goes down, and Pause as it's let go" {
+  set_time_limit(4m)
+  tab = open_after([])
+  count_frames(tab)
+  fly(tab, hatchling_in_29, until: 254)
+  tab.key_up("space")
+  (before, was_on) = (strokes(tab), is_sound_on(tab))
+  for label in ["Go back", "Pause", "Sound"] { tab.right_click(label) }
+  expect progress(tab) == "87" and not tab.is_visible("Paused") and is_sound_on(tab) == was_on
+
+  tab.hover("Go back")
+  tab.pointer_down()
+  expect progress(tab) == "84"
+  tab.point_at(canvas, 100.0, 200.0)
+  tab.pointer_up()
+  expect progress(tab) == "84" and strokes(tab) == before
+
+  tab.hover("Pause")
+  tab.pointer_down()
+  expect not tab.is_visible("Paused")
+  tab.pointer_up()
+  expect tab.is_visible("Paused")
+  for name in ["p", "escape"] {
+    tab.press(name)
+    expect tab.is_visible("Paused") and strokes(tab) == before
+  }
 }

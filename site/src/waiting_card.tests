@@ -1,6 +1,8 @@
 // Fingers and the mouse on a card that waits for a flight, whether it fits or has to be scrolled.
-import test_tabs { css }
-import ./helpers { canvas, card, open_on_day, race_rows, strokes, swipe_card, whole_page }
+import test_tabs { css, wait }
+import ./helpers {
+  canvas, card, open_after, open_on_day, race_rows, strokes, swipe_card, whole_page,
+}
 
 with test_tabs
 
@@ -39,5 +41,31 @@ test "a press on the canyon flaps and kicks while another finger is scrolling a 
   tab.finger_up(finger: 1)
   expect strokes(tab) == ["1 flap", "0 kicks"]
   tab.finger_up(finger: 2)
+  expect strokes(tab) == ["1 flap", "1 kick"]
+}
+
+test "on a title that's too tall, a left click starts the flight unless it slides over 10 pixels" {
+  (slide, made) = each((10.0, "1 flap, 1 kick"), (11.0, ""))
+  tab = open_after([])
+  tab.resize(640, 625)
+  wait(1s)
+  words = tab.bounding_box(css(".blurb"))
+  tab.right_click(css(".blurb"))
+  expect strokes(tab) == []
+  tab.point_at(whole_page, words.x + 20.0, words.y + 20.0)
+  tab.pointer_down()
+  tab.point_at(whole_page, words.x + 20.0, words.y + 20.0 - slide)
+  expect strokes(tab) == [] and tab.bounding_box(css(".blurb")) == words
+  tab.pointer_up()
+  expect strokes(tab).join(", ") == made
+}
+
+test "on a title that's too tall, a touch that's interrupted starts no flight" {
+  tab = open_after([], phone: (320, 400))
+  wait(1s)
+  tab.finger_down(css("h1"), 20.0, 20.0)
+  tab.cancel_touch()
+  expect strokes(tab) == []
+  tab.tap(css("h1"))
   expect strokes(tab) == ["1 flap", "1 kick"]
 }
