@@ -53,13 +53,23 @@ export async function withTab(steps) {
     const { targetId } = await send("Target.createTarget", { url: "about:blank" });
     const { sessionId } = await send("Target.attachToTarget", { targetId, flatten: true });
     const url = `http://127.0.0.1:${server.address().port}/`;
-    await steps(new Tab(url, (method, params) => send(method, params, sessionId)));
+    const tab = new Tab(url, (method, params) => send(method, params, sessionId));
+    await tab.runFirst(defineSendKey);
+    await steps(tab);
   } finally {
     // Asking it to close, unlike killing it, stops its helpers from writing to the profile too.
     await Promise.allSettled([send("Browser.close"), closed]);
     server.close();
     rmSync(profile, { recursive: true, force: true, maxRetries: 10 });
   }
+}
+
+// Runs in every page. Code there can then press a key between two frames, and wait for its effect.
+function defineSendKey() {
+  window.sendKey = (type, code, key) => {
+    document.body.dispatchEvent(new KeyboardEvent(type, { code, key, bubbles: true }));
+    return scheduler.postTask(() => {});
+  };
 }
 
 class Tab {
@@ -109,8 +119,7 @@ class Tab {
     await this.send("Emulation.setTouchEmulationEnabled", { enabled: true, maxTouchPoints: 5 });
   }
 
-  // From the next page on, frames come only from `passTicks`, and paint nothing. So a whole day
-  // takes a moment, and is the same every time.
+  // From the next page on, frames come only from `passTicks`, so a flight is the same every time.
   async stopTheClock() {
     await this.runFirst(() => {
       // Half a tick in hand keeps rounding from moving a press to another tick.
@@ -122,19 +131,19 @@ class Tab {
         for (const callback of waiting.splice(0)) callback((ticks * 1000) / 120);
         await scheduler.postTask(() => {});
       };
+    });
+  }
 
-      window.sendKey = (type, code, key) => {
-        document.body.dispatchEvent(new KeyboardEvent(type, { code, key, bubbles: true }));
-        return scheduler.postTask(() => {});
-      };
-
+  // From the next page on, the canvas paints nothing, so that a whole day's frames take a moment.
+  async stopThePainting() {
+    await this.runFirst(() => {
       const pen = CanvasRenderingContext2D.prototype;
       const painting = "fill stroke fillRect fillText moveTo lineTo bezierCurveTo ellipse arc";
       for (const name of painting.split(" ")) pen[name] = () => {};
     });
   }
 
-  // Brings up the notice that nothing can be saved, by muting. The clock has to have been stopped.
+  // Brings up the notice that nothing can be saved, by muting.
   async failToSave() {
     await this.run(() => {
       Storage.prototype.setItem = () => {
@@ -165,10 +174,17 @@ class Tab {
     await this.slide(finger, finger);
   }
 
-  // The box of the element that matches, and has this text or label if that's given.
-  box(selector, label) {
-    return this.run((selector, label) => {
+  // Puts whatever is sliding or fading in where it will end up.
+  finishAnimations() {
+    return this.run(() => {
       for (const animation of document.getAnimations()) animation.finish();
+    });
+  }
+
+  // The box, once it's at rest, of the element that matches and has this text or label, if any.
+  async box(selector, label) {
+    await this.finishAnimations();
+    return this.run((selector, label) => {
       const matches = (it) => !label || label === (it.ariaLabel ?? it.textContent);
       const element = [...document.querySelectorAll(selector)].find(matches);
       return element?.getBoundingClientRect().toJSON();

@@ -10,8 +10,10 @@ function watch() {
   let chick, toScreen;
 
   // The gauge is an arc round the chick, and is drawn, however faintly, in every frame of a flight.
+  // It's told from other arcs by its radius, which is `gauge_radius` in art/markers.stet.
+  const gaugeRadius = 96;
   CanvasRenderingContext2D.prototype.arc = function (x, y, radius) {
-    if (radius === 96) [chick, toScreen] = [{ x, y }, this.getTransform()];
+    if (radius === gaugeRadius) [chick, toScreen] = [{ x, y }, this.getTransform()];
   };
 
   function onScreen(left, right, bottom, top) {
@@ -86,6 +88,8 @@ function watch() {
 
 const sideways = [[568, 260], [667, 320], [844, 340]];
 const mothersTimes = [23, 25, 36, 28, 28, 29, 34];
+
+// Each list of ticks in the `beats` of rules/mother.stet comes just after an arrow.
 const mothersBeats = readFileSync("site/src/rules/mother.stet", "utf8")
   .match(/(?<==> \[)[^\]]+/g)
   .map((list) => list.match(/\d+/g).map(Number));
@@ -116,6 +120,7 @@ function anyBeats() {
 
 await withTab(async (tab) => {
   await tab.stopTheClock();
+  await tab.stopThePainting();
   await tab.runFirst(watch);
   const problems = [];
   async function fly(name, beats, lastTick) {

@@ -8,6 +8,7 @@ import { withTab } from "./chromium.mjs";
 await withTab(async (tab) => {
   const mouse = (type, event) => tab.send("Input.dispatchMouseEvent", { type, ...event });
   await tab.stopTheClock();
+  await tab.stopThePainting();
   for (const [width, height, font] of [[640, 625, 16], [1366, 657, 24], [960, 950, 24]]) {
     const metrics = { width, height, deviceScaleFactor: 1, mobile: false };
     await tab.send("Emulation.setDeviceMetricsOverride", metrics);

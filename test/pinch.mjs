@@ -41,6 +41,7 @@ await withTab(async (tab) => {
   }
 
   await tab.stopTheClock();
+  await tab.stopThePainting();
   await tab.resize(390, 700);
   await tab.openAfter(0);
   await endFlight();
@@ -54,7 +55,7 @@ await withTab(async (tab) => {
   // Spreads two fingers from each button, and from a grid of other places. The canyon comes last,
   // since a finger there starts a flight.
   async function pinchEverywhere(name) {
-    await tab.box("main");
+    await tab.finishAnimations();
     const places = await tab.run(() => {
       const boxes = [...document.querySelectorAll("button")].map((it) => it.getBoundingClientRect());
       const buttons = boxes.map((box) => [box.x + box.width / 2, box.y + box.height / 2]);

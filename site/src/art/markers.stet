@@ -5,6 +5,10 @@ import ../rules/chick { Chick }
 import ../rules/vector { Vector }
 import ./pen { Pen, at, glow, line, oval, placed }
 
+// test/in_sight.mjs finds the chick by looking for an arc of this radius. So change it there too,
+// give no other arc the same, and keep drawing the gauge while it's invisible.
+const gauge_radius = 96.0
+
 pub fn draw_feather(pen: Pen, place: Vector, clock: F64) {
   sway = (clock * 2.0 + place.x).sin()
   glow(pen, place, 46.0, "rgb(255 250 215 / 0.75)", "rgb(255 250 215 / 0)")
@@ -38,7 +42,7 @@ pub fn draw_puff(pen: Pen, place: Vector, chick: Chick) {
 
 fn draw_gauge(pen: Pen, middle: Vector, share: F64, width: F64, color: Str) {
   pen.begin_path()
-  pen.arc(middle.x, middle.y, 96, pi + 0.1 - 0.8 * share, pi + 0.1)
+  pen.arc(middle.x, middle.y, gauge_radius, pi + 0.1 - 0.8 * share, pi + 0.1)
   pen.line_width = width
   pen.stroke_style = color
   pen.stroke()

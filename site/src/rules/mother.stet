@@ -17,6 +17,9 @@ pub fn mothers_flight(stretch: Stretch) -> Replay {
 // The ticks at which her one button went down and up, in turn. Each list is a try by the bounding
 // pilot in pilot.tests that stayed dry and arrived at her very time. If a stretch or the way that a
 // chick flies is changed, look through the seeds of `play_unevenly` for another.
+//
+// test/in_sight.mjs reads these lists from this file's text. It takes each list that follows a
+// match's arrow, in order, so keep them as plain digits and add no other such list to the file.
 fn beats(stretch: Stretch) -> List<Size> {
   match stretch {
     :first_hop => [
