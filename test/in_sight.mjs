@@ -2,8 +2,8 @@
 // Nothing hides the chick, its gauge or the ledges under it. A page test can't tell where the chick
 // is drawn, so this watches the canvas of the built site, at every frame.
 import { deepStrictEqual } from "node:assert";
-import { readFileSync } from "node:fs";
 import { withTab } from "./chromium.mjs";
+import { mothersBeats } from "./mothers_beats.mjs";
 
 // Runs in the page. Places in the canyon are in its own units, with height running up.
 function watch() {
@@ -88,11 +88,6 @@ function watch() {
 
 const sideways = [[568, 260], [667, 320], [844, 340]];
 const mothersTimes = [23, 25, 36, 28, 28, 29, 34];
-
-// Each list of ticks in the `beats` of rules/mother.stet comes just after an arrow.
-const mothersBeats = readFileSync("site/src/rules/mother.stet", "utf8")
-  .match(/(?<==> \[)[^\]]+/g)
-  .map((list) => list.match(/\d+/g).map(Number));
 
 let seed = 1;
 const between = (least, most) => least + ((seed = (seed * 48271) % 2147483647) % (most - least + 1));

@@ -18,8 +18,9 @@ pub fn mothers_flight(stretch: Stretch) -> Replay {
 // pilot in pilot.tests that stayed dry and arrived at her very time. If a stretch or the way that a
 // chick flies is changed, look through the seeds of `play_unevenly` for another.
 //
-// test/in_sight.mjs reads these lists from this file's text. It takes each list that follows a
-// match's arrow, in order, so keep them as plain digits and add no other such list to the file.
+// test/mothers_beats.mjs reads these lists from this file's text, for in_sight.mjs and pen.mjs. It
+// takes each list that follows an arrow, so keep them in order and in plain digits, and add no
+// other.
 fn beats(stretch: Stretch) -> List<Size> {
   match stretch {
     :first_hop => [
