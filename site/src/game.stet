@@ -1,8 +1,7 @@
 // The state of the game, and the only way in for presses and releases.
-import page
 import storage
-import ./art/camera { Screen }
 import ./art/scene { Scene }
+import ./hud { measure_screen }
 import ./record_book
 import ./rules/flight { Button, Flight, Happening, Stroke, tick }
 import ./rules/growth { Build }
@@ -38,7 +37,7 @@ pub live journey = @saved.value
 pub var day_number = 1
 pub var stretch = Stretch.first_hop
 pub var flight = Flight(@stretch.layout(), @journey.build())
-pub var scene = Scene(@flight, screen(), 0)
+pub var scene = Scene(@flight, measure_screen(), 0)
 pub var phase = Phase.morning
 pub var is_race = false
 
@@ -66,19 +65,6 @@ tested claim if @can_fly {
 // A race is only ever down a stretch that this chick has finished.
 tested claim if @is_race { @journey.has_finished(@stretch) }
 
-// The readouts are measured, since their size depends on the window and the browser's font. A
-// notice that a save has failed stays at the foot too, until it's dismissed.
-pub fn screen() -> Screen {
-  (width, height) = Window.size()
-  at_foot = [".foot", "#notices > *"].filter_map(part => page.rect(part))
-  Screen {
-    width: F64(max(width, 1)),
-    height: F64(max(height, 1)),
-    top: page.rect(".advice").map(box => box.y + box.height) else 0.0,
-    foot: at_foot.map(box => F64(height) - box.y).max() else 0.0,
-  }
-}
-
 task open_the_saved_day { wake() }
 
 // Begins the journey's next day, or shows the ending if the chick is home.
@@ -91,13 +77,13 @@ pub fn wake() {
   stand_at(@journey.stretch() else :eyrie)
   @is_race = false
   @phase = journeys_card()
-  if @phase == :home { @scene.go_home(@flight.layout, screen()) }
+  if @phase == :home { @scene.go_home(@flight.layout, measure_screen()) }
 }
 
 fn stand_at(start: Stretch) {
   @stretch = start
   @flight = Flight(start.layout(), @journey.build())
-  @scene = Scene(@flight, screen(), Int(start))
+  @scene = Scene(@flight, measure_screen(), Int(start))
   @rivals = []
   @spare_seconds = 0.0
 }
@@ -154,7 +140,7 @@ pub fn go_back() {
   claim Flight.press never called and Flight.release never called
   claim @phase == old @phase and @flight.ticks == old @flight.ticks
 
-  if @phase == :flying and @flight.go_back() { @scene.show_jump(@flight, screen()) }
+  if @phase == :flying and @flight.go_back() { @scene.show_jump(@flight, measure_screen()) }
 }
 
 fn show_stroke(made: Stroke?) {
@@ -171,7 +157,7 @@ fn show_stroke(made: Stroke?) {
 }
 
 fn show_happening(happening: Happening) {
-  @scene.show_happening(happening, @flight, screen())
+  @scene.show_happening(happening, @flight, measure_screen())
   match happening {
     :caught_feather(_) => sound.play(:feather)
     :splashed => sound.play(:splash)
@@ -199,17 +185,17 @@ task pause_when_away {
 
 pub fn advance(seconds: F64) {
   match @phase {
-    :morning | :home | :races | :ready => @scene.show_still(seconds, screen())
+    :morning | :home | :races | :ready => @scene.show_still(seconds, measure_screen())
     :flying => fly(seconds)
     :paused => return
     :dusk | :night => {
       let_rivals_finish(seconds)
-      @scene.show_nightfall(seconds, screen(), @journey.build())
+      @scene.show_nightfall(seconds, measure_screen(), @journey.build())
     }
     :finishing | :finished => {
       if @lull.pass(seconds) { @phase = :finished }
       let_rivals_finish(seconds)
-      @scene.show_landing(seconds, screen())
+      @scene.show_landing(seconds, measure_screen())
     }
   }
 }
@@ -223,7 +209,7 @@ fn fly(seconds: F64) {
   }
 
   @scene.show_rivals(seconds, @rivals, @spare_seconds)
-  @scene.show_flight(seconds, screen(), @flight, @spare_seconds)
+  @scene.show_flight(seconds, measure_screen(), @flight, @spare_seconds)
   if @flight.outcome() is none { return }
 
   // An arrival counts even if the day turns out to have been flown in another tab too.
@@ -242,7 +228,7 @@ fn show_outcome() {
   if @flight.outcome() == :arrived {
     sound.play(:chirp)
   } else {
-    @scene.carry_back(@flight.layout, screen())
+    @scene.carry_back(@flight.layout, measure_screen())
   }
 }
 

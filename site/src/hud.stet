@@ -1,6 +1,8 @@
 // What's shown over the canyon during a flight. The camera keeps the chick between `.advice` and
 // `.foot`, so nothing may be put there.
 import icons { Icon }
+import page
+import ./art/camera { Screen }
 import ./game
 import ./rules/flight { daylight_seconds }
 import ./rules/rhythm { rhythm_of }
@@ -16,6 +18,20 @@ pub view Hud() {
   <ul class="sr-only" aria-label="Rivals">
     for rival in game.rivals { <li>"{rival.name} {rival.standing(game.flight)}"</li> }
   </ul>
+}
+
+// The window's size, and how much of it the readouts hide. They're measured, since that depends on
+// the window and the browser's font. Stet puts its notice that a save has failed in #notices, which
+// is at the foot too.
+pub fn measure_screen() -> Screen {
+  (width, height) = Window.size()
+  at_foot = [".foot", "#notices > *"].filter_map(part => page.rect(part))
+  Screen {
+    width: F64(max(width, 1)),
+    height: F64(max(height, 1)),
+    top: page.rect(".advice").map(box => box.y + box.height) else 0.0,
+    foot: at_foot.map(box => F64(height) - box.y).max() else 0.0,
+  }
 }
 
 view Status() {

@@ -2,6 +2,7 @@
 import browser
 import ./art/camera { Screen }
 import ./game
+import ./hud { measure_screen }
 import ./rules/flight { Flight }
 import ./rules/replay { Replay }
 
@@ -47,7 +48,7 @@ fn animate(canvas: HTMLCanvasElement) {
     now = await Window.next_frame()
     game.advance(((now - last_frame) / 1000.0).clamp(0.0, longest_frame_seconds))
     last_frame = now
-    screen = game.screen()
+    screen = measure_screen()
     density = fit(canvas, screen)
     pen.set_transform(density, 0, 0, density, 0, 0)
     game.scene.draw(pen, screen, game.flight)
