@@ -1,14 +1,13 @@
 // The state of the game, and the only way in for presses and releases.
 import storage
-import ./art/scene { Scene }
-import ./hud { measure_screen }
 import ./record_book
-import ./rules/flight { Button, Flight, Happening, Stroke, tick }
+import ./rules/flight { Button, Flight, tick }
 import ./rules/growth { Build }
 import ./rules/journey { Day, Journey }
 import ./rules/lull { Lull }
 import ./rules/rival { Rival, line_up }
 import ./rules/stretches { Stretch }
+import ./show
 import ./sound
 
 // Dusk is long enough for the player to stop pressing before the night's button appears.
@@ -37,7 +36,6 @@ pub live journey = @saved.value
 pub var day_number = 1
 pub var stretch = Stretch.first_hop
 pub var flight = Flight(@stretch.layout(), @journey.build())
-pub var scene = Scene(@flight, measure_screen(), 0)
 pub var phase = Phase.morning
 pub var is_race = false
 
@@ -77,13 +75,13 @@ pub fn wake() {
   stand_at(@journey.stretch() else :eyrie)
   @is_race = false
   @phase = journeys_card()
-  if @phase == :home { @scene.go_home(@flight.layout, measure_screen()) }
+  if @phase == :home { show.homecoming() }
 }
 
 fn stand_at(start: Stretch) {
   @stretch = start
   @flight = Flight(start.layout(), @journey.build())
-  @scene = Scene(@flight, measure_screen(), Int(start))
+  show.new_flight()
   @rivals = []
   @spare_seconds = 0.0
 }
@@ -125,14 +123,14 @@ pub fn press(button: Button) {
   if not @can_fly { return }
   if @phase is :morning | :ready { @rivals = line_up(@stretch, record_book.all) }
   @phase = :flying
-  show_stroke(@flight.press(button))
+  if @flight.press(button) is some(flap) { show.stroke(flap) }
 }
 
 pub fn release(button: Button) {
   claim Flight.release.calls.size == if old @can_fly { 1 } else { 0 }
 
   if @phase == :finishing { @lull.release(button) }
-  if @can_fly { show_stroke(@flight.release(button)) }
+  if @can_fly and @flight.release(button) is some(kick) { show.stroke(kick) }
 }
 
 pub fn go_back() {
@@ -140,29 +138,7 @@ pub fn go_back() {
   claim Flight.press never called and Flight.release never called
   claim @phase == old @phase and @flight.ticks == old @flight.ticks
 
-  if @phase == :flying and @flight.go_back() { @scene.show_jump(@flight, measure_screen()) }
-}
-
-fn show_stroke(made: Stroke?) {
-  stroke = made else return
-  @scene.show_stroke(stroke)
-
-  // A stroke that did more work is louder.
-  force = min(0.25 + F64(stroke.millijoules) / 40_000.0, 1.0)
-  match stroke.move {
-    :flap => sound.play(:flap, force: force)
-    :swing => sound.play(:swing)
-    :spring(_) => sound.play(:spring, force: force)
-  }
-}
-
-fn show_happening(happening: Happening) {
-  @scene.show_happening(happening, @flight, measure_screen())
-  match happening {
-    :caught_feather(_) => sound.play(:feather)
-    :splashed => sound.play(:splash)
-    :climbed_out => return
-  }
+  if @phase == :flying and @flight.go_back() { show.jump() }
 }
 
 // Pausing lets go of every button, since a release in another window would never be heard.
@@ -184,34 +160,45 @@ task pause_when_away {
 }
 
 pub fn advance(seconds: F64) {
+  if is_ticking() { @spare_seconds += seconds }
+  while @spare_seconds >= tick and is_ticking() {
+    @spare_seconds -= tick
+    step()
+  }
+
+  show.frame(seconds, @spare_seconds)
+  move_on(seconds)
+}
+
+// Whether anything is flying. Once the player's flight has been ended, its rivals fly on as they
+// fade.
+fn is_ticking() -> Bool {
   match @phase {
-    :morning | :home | :races | :ready => @scene.show_still(seconds, measure_screen())
-    :flying => fly(seconds)
-    :paused => return
-    :dusk | :night => {
-      let_rivals_finish(seconds)
-      @scene.show_nightfall(seconds, measure_screen(), @journey.build())
-    }
-    :finishing | :finished => {
-      if @lull.pass(seconds) { @phase = :finished }
-      let_rivals_finish(seconds)
-      @scene.show_landing(seconds, measure_screen())
-    }
+    :flying => @flight.outcome() is none
+    :dusk | :night | :finishing | :finished => true
+    :morning | :paused | :home | :races | :ready => false
   }
 }
 
-fn fly(seconds: F64) {
-  @spare_seconds += seconds
-  while @spare_seconds >= tick and @flight.outcome() is none {
-    @spare_seconds -= tick
-    for happening in @flight.step() { show_happening(happening) }
-    step_rivals()
+// Moves on by one tick.
+fn step() {
+  if @phase == :flying {
+    for happening in @flight.step() { show.happening(happening) }
   }
 
-  @scene.show_rivals(seconds, @rivals, @spare_seconds)
-  @scene.show_flight(seconds, measure_screen(), @flight, @spare_seconds)
-  if @flight.outcome() is none { return }
+  step_rivals()
+}
 
+// After each frame, this goes on to the next phase if the flight, or the lull after a race, is over.
+fn move_on(seconds: F64) {
+  match @phase {
+    :flying if @flight.outcome() is not none => count_and_end_flight()
+    :finishing => if @lull.pass(seconds) { @phase = :finished }
+    else => return
+  }
+}
+
+fn count_and_end_flight() {
   // An arrival counts even if the day turns out to have been flown in another tab too.
   has_arrived = @flight.outcome() == :arrived
   @earlier_best = if has_arrived { record_book.count_flight(@stretch, @flight) } else { none }
@@ -221,15 +208,7 @@ fn fly(seconds: F64) {
 fn finish_race() {
   @lull = Lull(@flight.held)
   @phase = :finishing
-  show_outcome()
-}
-
-fn show_outcome() {
-  if @flight.outcome() == :arrived {
-    sound.play(:chirp)
-  } else {
-    @scene.carry_back(@flight.layout, measure_screen())
-  }
+  show.outcome()
 }
 
 pub fn is_new_best() -> Bool { @earlier_best is some(ticks) and @flight.ticks < ticks }
@@ -240,17 +219,6 @@ fn step_rivals() {
   claim never uses sound.play
 
   for edit rival in @rivals { rival.replay.step() }
-}
-
-// A rival that the player has beaten flies on while it fades.
-fn let_rivals_finish(seconds: F64) {
-  @spare_seconds += seconds
-  while @spare_seconds >= tick {
-    @spare_seconds -= tick
-    step_rivals()
-  }
-
-  @scene.show_rivals(seconds, @rivals, @spare_seconds)
 }
 
 // The day is saved at once, so closing the page at night loses nothing.
@@ -267,7 +235,7 @@ fn fall_asleep() {
   }
 
   @phase = :dusk
-  show_outcome()
+  show.outcome()
   wait_for_night()
 }
 

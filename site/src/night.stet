@@ -5,6 +5,7 @@ import ./route_map { RouteMap }
 import ./rules/growth { Build, Halves, divide, nightly_growth }
 import ./rules/journey { Day }
 import ./rules/stretches { Stretch }
+import ./show
 import ./split_bar { SplitBar }
 
 pub view Night() {
@@ -19,7 +20,7 @@ pub view Night() {
     if not day.has_arrived {
       <p class="blurb">"She carries you back to the ledge. You'll be stronger tomorrow."</p>
     }
-    <RouteMap flight={game.flight} steps={game.scene.trail.steps}/>
+    <RouteMap flight={game.flight} steps={show.scene.trail.steps}/>
     <ul class="facts">
       <li>
         "{day.seconds().to_fixed(1)} s" if day.has_arrived { " (she took {game.stretch.par})" }

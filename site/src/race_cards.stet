@@ -3,6 +3,7 @@ import ./cards
 import ./game
 import ./route_map { RouteMap }
 import ./rules/flight { tick }
+import ./show
 import ./waiting_card { WaitingCard }
 
 pub view Ready() {
@@ -25,7 +26,7 @@ pub view Finish() {
 
   <section class="sheet" class.see-through={is_early}>
     <hgroup><p class="eyebrow">"Race · {game.stretch.title}"</p><h1>{headline()}</h1></hgroup>
-    <RouteMap flight={flight} steps={game.scene.trail.steps}/>
+    <RouteMap flight={flight} steps={show.scene.trail.steps}/>
     if flight.outcome() == :arrived {
       <ul class="facts">
         <li>"{flight.seconds().to_fixed(1)} s"</li>

@@ -5,6 +5,7 @@ import ./game
 import ./hud { measure_screen }
 import ./rules/flight { Flight }
 import ./rules/replay { Replay }
+import ./show
 
 // A longer gap between frames slows the game down, so that a stutter can't cost a landing.
 const longest_frame_seconds = 0.1
@@ -51,7 +52,7 @@ fn animate(canvas: HTMLCanvasElement) {
     screen = measure_screen()
     density = fit(canvas, screen)
     pen.set_transform(density, 0, 0, density, 0, 0)
-    game.scene.draw(pen, screen, game.flight)
+    show.scene.draw(pen, screen, game.flight)
   }
 }
 
