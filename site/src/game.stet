@@ -1,7 +1,9 @@
-// The state of the game, and the only way in for presses and releases.
+// The state of the game, and the only way in for presses and releases. clock.stet moves it on, and
+// show.stet turns it into a picture and sounds.
 import storage
+import ./clock
 import ./record_book
-import ./rules/flight { Button, Flight, tick }
+import ./rules/flight { Button, Flight }
 import ./rules/growth { Build }
 import ./rules/journey { Day, Journey }
 import ./rules/lull { Lull }
@@ -47,9 +49,6 @@ pub var earlier_best: Size? = none
 
 var lull = Lull(Set())
 
-// Time that has passed but doesn't yet make up a whole tick.
-var spare_seconds = 0.0
-
 pub live can_fly = @phase is :morning | :ready | :flying | :paused
 
 // A button can't be left down while nobody is flying, or its kick would be lost.
@@ -83,7 +82,7 @@ fn stand_at(start: Stretch) {
   @flight = Flight(start.layout(), @journey.build())
   show.new_flight()
   @rivals = []
-  @spare_seconds = 0.0
+  clock.reset()
 }
 
 fn journeys_card() -> Phase {
@@ -159,20 +158,9 @@ task pause_when_away {
   }
 }
 
-pub fn advance(seconds: F64) {
-  if is_ticking() { @spare_seconds += seconds }
-  while @spare_seconds >= tick and is_ticking() {
-    @spare_seconds -= tick
-    step()
-  }
-
-  show.frame(seconds, @spare_seconds)
-  move_on(seconds)
-}
-
 // Whether anything is flying. Once the player's flight has been ended, its rivals fly on as they
 // fade.
-fn is_ticking() -> Bool {
+pub fn is_ticking() -> Bool {
   match @phase {
     :flying => @flight.outcome() is none
     :dusk | :night | :finishing | :finished => true
@@ -181,7 +169,7 @@ fn is_ticking() -> Bool {
 }
 
 // Moves on by one tick.
-fn step() {
+pub fn step() {
   if @phase == :flying {
     for happening in @flight.step() { show.happening(happening) }
   }
@@ -189,8 +177,16 @@ fn step() {
   step_rivals()
 }
 
+fn step_rivals() {
+  // A rival never affects the player's flight, and is silent.
+  claim identical(@flight, old @flight)
+  claim never uses sound.play
+
+  for edit rival in @rivals { rival.replay.step() }
+}
+
 // After each frame, this goes on to the next phase if the flight, or the lull after a race, is over.
-fn move_on(seconds: F64) {
+pub fn move_on(seconds: F64) {
   match @phase {
     :flying if @flight.outcome() is not none => count_and_end_flight()
     :finishing => if @lull.pass(seconds) { @phase = :finished }
@@ -212,14 +208,6 @@ fn finish_race() {
 }
 
 pub fn is_new_best() -> Bool { @earlier_best is some(ticks) and @flight.ticks < ticks }
-
-fn step_rivals() {
-  // A rival never affects the player's flight, and is silent.
-  claim identical(@flight, old @flight)
-  claim never uses sound.play
-
-  for edit rival in @rivals { rival.replay.step() }
-}
 
 // The day is saved at once, so closing the page at night loses nothing.
 fn fall_asleep() {

@@ -1,6 +1,7 @@
-// The canvas, which fills the window and runs the game's clock.
+// The canvas, which fills the window and gives the game's clock its frames.
 import browser
 import ./art/camera { Screen }
+import ./clock
 import ./game
 import ./hud { measure_screen }
 import ./rules/flight { Flight }
@@ -47,7 +48,7 @@ fn animate(canvas: HTMLCanvasElement) {
   var last_frame = await Window.next_frame()
   loop {
     now = await Window.next_frame()
-    game.advance(((now - last_frame) / 1000.0).clamp(0.0, longest_frame_seconds))
+    clock.advance(((now - last_frame) / 1000.0).clamp(0.0, longest_frame_seconds))
     last_frame = now
     screen = measure_screen()
     density = fit(canvas, screen)
