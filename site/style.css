@@ -121,17 +121,6 @@ h1, p, dl, dd { margin: 0 }
 .sheet footer { display: flex; flex-wrap: wrap; gap: 0.5rem; justify-content: center }
 .sheet footer button { color: var(--faint); text-decoration: underline }
 
-.tools { position: absolute; inset: 0.6rem 0.6rem auto auto; display: flex; gap: 0.4rem }
-
-.tools button {
-  width: 2.75rem;
-  height: 2.75rem;
-  border: 0;
-  border-radius: 16px;
-  background: var(--glass);
-  color: var(--cream);
-}
-
 @keyframes appear { from { opacity: 0; transform: translateY(14px) } }
 
 @media (orientation: portrait) {

@@ -1,5 +1,4 @@
 // Half Eagle, Half Lion: a griffin chick learns to fly with one button.
-import icons { Icon }
 import widgets/dialog
 import ./art/markers { draw_foothold }
 import ./art/scene { Scene }
@@ -17,6 +16,7 @@ import ./rules/journey { Day, Journey }
 import ./rules/replay { Replay }
 import ./sound
 import ./stage { Stage }
+import ./tools { Tools }
 
 // No handler or task can move the wings or the legs except by a press or a release.
 claim never uses Chick.flap except [Flight.press]
@@ -83,53 +83,4 @@ view Page() {
     <Tools/>
     <dialog.ConfirmDialog/>
   </main>
-}
-
-view Tools() {
-  <div class="tools">
-    if game.phase == :flying {
-      <GoBack/>
-      <Tool aria-label="Pause" on.use={game.pause()}><Icon name={icons.pause}/></Tool>
-    }
-    <Tool aria-label="Sound" aria-pressed={sound.is_on} on.use={sound.toggle()}>
-      <Icon name={if sound.is_on { icons.volume_2 } else { icons.volume_x }}/>
-    </Tool>
-  </div>
-}
-
-// A finger works this as it lands, and its click is ignored. It makes none while another is holding
-// the screen, and a tap that ends a pause would click a button as it appeared.
-view Tool(children: view(), on.use, ...button) {
-  var is_click_awaited = false
-
-  <button
-    class="icon"
-    on.pointerdown={
-      @is_click_awaited = not event.touch
-      if event.touch { on.use() }
-    }
-    on.click={
-      // The keyboard's clicks have no count.
-      if @is_click_awaited or event.click_count == 0 { on.use() }
-      @is_click_awaited = false
-    }
-    ...
-  >
-    children()
-  </button>
-}
-
-// This is like a Tool, but the mouse too works it as it goes down.
-view GoBack() {
-  <button
-    class="icon"
-    aria-label="Go back"
-    on.pointerdown={if event.button == 0 { game.go_back() }}
-    on.click={if event.click_count == 0 { game.go_back() }}
-    // The mouse mustn't leave the focus here, and a held Enter mustn't click again and again.
-    on.mousedown={event.prevent_default()}
-    on.keydown.enter={if event.repeat { event.prevent_default() }}
-  >
-    <Icon name={icons.undo_2}/>
-  </button>
 }
