@@ -5,7 +5,7 @@ import ./game
 import ./night { percent }
 import ./record_book
 import ./rules/stretches { Stretch }
-import ./waiting_card { WaitingCard }
+import ./waiting_card { Choices, Prompt, WaitingCard }
 
 pub view Title() {
   has_best = record_book.all.get(game.stretch) is not none
@@ -17,7 +17,7 @@ pub view Title() {
     </p>
     <Controls/>
     if has_best { <ul class="facts"><BestTime/></ul> }
-    <p class="prompt">"Hold " <kbd>"Space"</kbd> " or the screen to fly"</p>
+    <Prompt/>
   </WaitingCard>
 }
 
@@ -31,7 +31,7 @@ pub view Morning() {
     </hgroup>
     <p class="blurb">{game.stretch.blurb}</p>
     <Prospects/>
-    <p class="prompt">"Hold " <kbd>"Space"</kbd> " or the screen to fly"</p>
+    <Prompt/>
     if game.journey.has_finished(:first_hop) {
       <Choices><button class="ghost" on.click={game.open_races()}>"Races"</button></Choices>
     }
@@ -80,7 +80,7 @@ pub view Paused() {
       if game.is_race { "Race paused" } else { "Paused" }
     </h1>
     <Controls/>
-    <p class="prompt">"Hold " <kbd>"Space"</kbd> " or the screen to fly on"</p>
+    <Prompt to="fly on"/>
     <Choices>
       if game.is_race {
         <button class="ghost" on.click={game.start_race(game.stretch)}>"Race again"</button>
@@ -93,18 +93,6 @@ pub view Paused() {
       }
     </Choices>
   </WaitingCard>
-}
-
-// Space on one of these buttons presses it, and doesn't flap, so a click mustn't leave the focus
-// there. A tap on one isn't a tap on the card.
-pub view Choices(children: view()) {
-  <footer
-    on.keydown={if event.code == "Space" { event.stop_propagation() }}
-    on.mousedown={event.prevent_default()}
-    on.pointerdown={event.stop_propagation()}
-  >
-    children()
-  </footer>
 }
 
 pub action ask_to_hatch() {

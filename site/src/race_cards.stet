@@ -4,16 +4,16 @@ import ./game
 import ./route_map { RouteMap }
 import ./rules/flight { tick }
 import ./show
-import ./waiting_card { WaitingCard }
+import ./waiting_card { Choices, Prompt, WaitingCard }
 
 pub view Ready() {
   <WaitingCard>
     <hgroup><p class="eyebrow">"Race"</p><h1>{game.stretch.title}</h1></hgroup>
     <cards.Prospects/>
-    <p class="prompt">"Hold " <kbd>"Space"</kbd> " or the screen to fly"</p>
-    <cards.Choices>
+    <Prompt/>
+    <Choices>
       <button class="ghost" on.click={game.open_races()}>"Back to the races"</button>
-    </cards.Choices>
+    </Choices>
   </WaitingCard>
 }
 

@@ -7,13 +7,15 @@ import ./game
 const longest_tap_slide = 10.0
 
 pub view WaitingCard(children: view(), ...section) {
+  var card: HTMLElement? = none
   var is_too_tall = false
 
   // Where a pointer landed, for as long as it could still be a tap.
   var tap: PointerEvent? = none
 
-  fn watch_height(card: HTMLElement) {
-    ResizeObserver(_ => @is_too_tall = is_cut_off(card)).observe(card)
+  fn watch_height(element: HTMLElement) {
+    @card = element
+    ResizeObserver(_ => @is_too_tall = is_cut_off(element)).observe(element)
   }
 
   // The mouse could be on the scroll bar, unless it's on something inside the card.
@@ -31,7 +33,7 @@ pub view WaitingCard(children: view(), ...section) {
 
     if event.touch or (event.pen and event.pressure > 0.0) {
       @tap = none
-      document.element("section.waiting").scroll_top -= event.dy
+      if @card is some(element) { element.scroll_top -= event.dy }
     }
   }
 
@@ -55,6 +57,23 @@ pub view WaitingCard(children: view(), ...section) {
   >
     children()
   </section>
+}
+
+pub view Prompt(to: Str = "fly") {
+  <p class="prompt">"Hold " <kbd>"Space"</kbd> " or the screen to {to}"</p>
+}
+
+// A waiting card's buttons, none of which may start the flight.
+pub view Choices(children: view()) {
+  <footer
+    // The card would take this for the start of a tap. It still hears a swipe's moves.
+    on.pointerdown={event.stop_propagation()}
+    // Space on a button presses it and doesn't flap, so a click mustn't leave the focus there.
+    on.keydown={if event.code == "Space" { event.stop_propagation() }}
+    on.mousedown={event.prevent_default()}
+  >
+    children()
+  </footer>
 }
 
 // Losing some of the padding at its foot doesn't count.
