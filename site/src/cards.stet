@@ -2,8 +2,8 @@
 import icons { Icon }
 import widgets/dialog
 import ./game
-import ./night { percent }
 import ./record_book
+import ./rules/growth { percent }
 import ./rules/stretches { Stretch }
 import ./waiting_card { Choices, Prompt, WaitingCard }
 

@@ -1,8 +1,7 @@
 // The card at the end of the journey.
 import ./cards
 import ./game
-import ./night { percent }
-import ./rules/growth { divide }
+import ./rules/growth { divide, percent }
 import ./rules/stretches { Stretch, feathers_in_canyon }
 import ./split_bar { SplitBar }
 

@@ -2,7 +2,7 @@
 import browser
 import ./game
 import ./route_map { RouteMap }
-import ./rules/growth { Build, Halves, divide, nightly_growth }
+import ./rules/growth { Build, Halves, divide, nightly_growth, percent }
 import ./rules/journey { Day }
 import ./rules/stretches { Stretch }
 import ./show
@@ -57,5 +57,3 @@ view Growth(work: Halves, before: Build, after: Build) {
     </p>
   </div>
 }
-
-pub fn percent(strength: F64) -> Text { "{(100.0 * strength).to_fixed(0)}%" }

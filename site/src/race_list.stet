@@ -3,8 +3,8 @@ import fields
 import icons { Icon }
 import extra/data_table { column }
 import ./game
-import ./night { percent }
 import ./record_book
+import ./rules/growth { percent }
 import ./rules/stretches { Stretch }
 
 data Row { stretch: Stretch }

@@ -44,6 +44,9 @@ pub fn Build.after(growth: Halves) -> Build {
 // finish a stretch. The pilots in stretches.tests try that.
 fn strength(points: Size) -> F64 { 1.0 + 1.2 * F64(points) / (F64(points) + 900.0) }
 
+// A strength as the cards write it, such as "112%".
+pub fn percent(share: F64) -> Text { "{(100.0 * share).to_fixed(0)}%" }
+
 // A half that has grown more is never the weaker for it, beyond rounding.
 pub proof fn growth_never_weakens(fewer: Size, more: Size) {
   claim if fewer <= more { strength(fewer) <= strength(more) + 1e-9 }
