@@ -11,10 +11,20 @@ import ./pose { Pose, standing }
 
 const tag_color = "#46324c"
 
-// These are in pixels. The readouts take up the foot of the screen, and some of its top.
+// These are in pixels.
 const tag_size = at(68.0, 20.0)
 const arrow_length = 11.0
-const readouts_at_foot = 62.0
+
+// The pixels that a tag keeps clear of. At the top and the sides it leaves `arrow_room` as well.
+// The margins are the tags' own, and aren't the readouts' heights, which a Screen has.
+const least_top_margin = 54.0
+const foot_margin = 62.0
+const arrow_room = arrow_length + 3.0
+
+// A hint pushes the tags down, but the room that's kept for one doesn't while it's empty.
+fn top_margin(screen: Screen, has_hint: Bool) -> F64 {
+  if has_hint { max(screen.top, least_top_margin) } else { least_top_margin }
+}
 
 pub type Ghost { name: Text, body: Body, build: Build, pose: Pose = standing }
 
@@ -34,25 +44,26 @@ pub fn Ghost.follow(edit self, rival: Rival, ahead: F64, share: F64) {
 // `middle` is in pixels, and `arrow` is the way to a ghost that's out of sight.
 data Tag { middle: Vector, arrow: Vector? }
 
-// A tag hangs under its ghost, clear of the wings. It stays on the screen, below the `top` pixels.
-fn Ghost.tag(self, camera: Camera, screen: Screen, top: F64) -> Tag {
+// A tag hangs under its ghost, clear of the wings. It stays on the screen, inside the margins.
+fn Ghost.tag(self, camera: Camera, screen: Screen, has_hint: Bool) -> Tag {
+  top = top_margin(screen, has_hint)
   (place, half) = (camera.to_screen(@body.position, screen), tag_size / 2.0)
   is_in_sight = 0.0 <= place.x <= screen.width and top <= place.y <= screen.height
   y = if is_in_sight { place.y + 40.0 * camera.scale(screen) + half.y } else { place.y }
-  margin = half + arrow_length + 3.0
+  inset = half + arrow_room
   middle = at(
-    max(min(place.x, screen.width - margin.x), margin.x),
-    max(min(y, lowest_tag(screen)), top + margin.y),
+    max(min(place.x, screen.width - inset.x), inset.x),
+    max(min(y, lowest_tag(screen)), top + inset.y),
   )
 
   Tag { middle, arrow: if is_in_sight { none } else { (place - middle).direction() } }
 }
 
-fn lowest_tag(screen: Screen) -> F64 { screen.height - readouts_at_foot - tag_size.y / 2.0 }
+fn lowest_tag(screen: Screen) -> F64 { screen.height - foot_margin - tag_size.y / 2.0 }
 
 // If two tags would overlap, the lower one drops to a row of its own.
-fn tags(ghosts: [Ghost], camera: Camera, screen: Screen, top: F64) -> List<Tag> {
-  var found = ghosts.map(ghost => ghost.tag(camera, screen, top))
+fn tags(ghosts: [Ghost], camera: Camera, screen: Screen, has_hint: Bool) -> List<Tag> {
+  var found = ghosts.map(ghost => ghost.tag(camera, screen, has_hint))
   if found.size < 2 { return found }
   (gap, row) = (found[1].middle - found[0].middle, tag_size.y + 4.0)
   if gap.x.abs() < tag_size.x and gap.y.abs() < row {
@@ -64,20 +75,20 @@ fn tags(ghosts: [Ghost], camera: Camera, screen: Screen, top: F64) -> List<Tag> 
   found
 }
 
-// The pen is in the canyon's units. `top` is how many pixels are hidden at the top of the screen.
+// The pen is in the canyon's units. `has_hint` is whether a hint is showing.
 pub fn draw_ghosts(
   pen: Pen,
   ghosts: [Ghost],
   camera: Camera,
   screen: Screen,
-  top: F64,
+  has_hint: Bool,
   clock: F64,
   opacity: F64,
 ) {
   (bounds, pixel) = (camera.bounds(screen), 1.0 / camera.scale(screen))
   placed(pen, at(bounds.left, bounds.top), 0.0, at(pixel, -pixel), () => {
     pen.global_alpha = opacity
-    for i, tag in tags(ghosts, camera, screen, top) { tag.draw(pen, ghosts[i].name) }
+    for i, tag in tags(ghosts, camera, screen, has_hint) { tag.draw(pen, ghosts[i].name) }
   })
 
   // The ghosts go over the tags, so that no stroke is hidden.

@@ -17,7 +17,12 @@ test "a tag hangs under a ghost that's in sight, and points from the edge to one
     (-10.0, 200.0, at(48.0, 300.0), some(at(-1.0, 0.0))),
     (400.0, 700.0, at(400.0, 78.0), some(at(0.0, -1.0))),
   )
-  expect ghost_at(x, y).tag(viewpoint, screen, 54.0) == Tag { middle, arrow }
+  expect ghost_at(x, y).tag(viewpoint, screen, false) == Tag { middle, arrow }
+}
+
+test "a hint pushes a tag down, and nothing brings one nearer the top than usual" {
+  (top, has_hint, y) = each((110.0, true, 134.0), (110.0, false, 78.0), (30.0, true, 78.0))
+  expect ghost_at(400.0, 700.0).tag(viewpoint, Screen { ..screen, top }, has_hint).middle.y == y
 }
 
 test "two tags are both on the screen, and neither covers the other" (
@@ -27,7 +32,7 @@ test "two tags are both on the screen, and neither covers the other" (
   (width, height) = each((568.0, 260.0), (320.0, 450.0), (1280.0, 800.0))
   (x, y) = (F64(first.0), F64(first.1))
   ghosts = [ghost_at(x, y), ghost_at(x + F64(apart.0), y + F64(apart.1))]
-  shown = tags(ghosts, viewpoint, Screen { width, height }, 110.0)
+  shown = tags(ghosts, viewpoint, Screen { width, height, top: 110.0 }, true)
   for tag in shown {
     expect 34.0 <= tag.middle.x <= width - 34.0 and 120.0 <= tag.middle.y <= height - 72.0
   }

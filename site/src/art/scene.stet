@@ -218,10 +218,9 @@ fn Scene.draw_canyon(self, pen: Pen, screen: Screen, flight: Flight) {
   draw_river(pen, bounds, light, @clock)
 }
 
-// Their tags keep below the readout at the top, and below any hint under that.
 fn Scene.draw_rivals(self, pen: Pen, screen: Screen, layout: Layout) {
-  top = if layout.hint_at(@body.position.x).is_empty() { 54.0 } else { max(screen.top, 54.0) }
-  draw_ghosts(pen, @ghosts, @camera, screen, top, @clock, @ghost_opacity)
+  has_hint = not layout.hint_at(@body.position.x).is_empty()
+  draw_ghosts(pen, @ghosts, @camera, screen, has_hint, @clock, @ghost_opacity)
 }
 
 fn Scene.draw_markers(self, pen: Pen, bounds: Bounds, flight: Flight) {
