@@ -48,7 +48,7 @@ pub const over_the_shelf = Plan {
 }
 
 // A hatchling that goes back at frames 128 and 230 stays dry, and arrives with 10 feathers. The
-// first jump is only 155 long, which the trail could take for flying.
+// first jump is only 155 long, so it's only `skip_to` that keeps it off the map.
 pub const going_back_twice = Plan {
   frames: 275,
   beats: [

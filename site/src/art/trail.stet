@@ -8,7 +8,8 @@ import ./pen { Pen, line }
 const shortest_step = 12.0
 const visible_steps = 32
 
-// A longer step than this is the chick being put back on a ledge, which isn't flying.
+// Only a very fast chick in a slow frame makes a longer step. It's left as a gap. This isn't
+// what hides a jump back to a ledge, which can be shorter, and goes by `skip_to`.
 const longest_step = 160.0
 
 pub data Step { from: Vector, to: Vector, is_spread: Bool }
@@ -38,9 +39,16 @@ pub fn Trail.draw(self, pen: Pen) {
   pen.line_cap = :round
 }
 
-test "a trail leaves out small shuffles, and the jump back to a ledge" {
+test "a trail leaves out small shuffles, and any step that's too long" {
   var trail = Trail(Vector {})
   for x in [5.0, 20.0, -500.0, -480.0] { trail.extend(Vector { x }, x < 0.0) }
   expect trail.steps.map(step => (step.from.x, step.to.x, step.is_spread))
     == [(0.0, 20.0, false), (-500.0, -480.0, true)]
+}
+
+test "a trail has no line for a jump, even one that's short enough for a step" {
+  var trail = Trail(Vector {})
+  trail.skip_to(Vector { x: -50.0 })
+  trail.extend(Vector { x: -30.0 }, true)
+  expect trail.steps.map(step => (step.from.x, step.to.x)) == [(-50.0, -30.0)]
 }

@@ -47,8 +47,9 @@ pub fn Layout.progress(self, x: F64) -> F64 {
   ((x - @start().x) / (@finish_line() - @start().x)).clamp(0.0, 1.0)
 }
 
-// Where a chick that's in the river at `x` climbs out. It's the last ledge that it reached.
-pub fn Layout.perch_behind(self, x: F64) -> Vector {
+// Where a chick that's in the river at `x` climbs out. It's the last ledge whose near edge it
+// reached.
+pub fn Layout.climb_out_spot(self, x: F64) -> Vector {
   (@ledges.last_where(ledge => ledge.left <= x) else @nest).takeoff()
 }
 
@@ -61,7 +62,7 @@ pub fn Layout.is_ordinary(self) -> Bool {
 fn is_span(left: F64, right: F64) -> Bool { -1e9 <= left and left + 1.0 <= right <= 1e9 }
 
 // Where a chick at `x` goes back to. It's the last ledge whose far edge it has passed.
-pub fn Layout.perch_passed(self, x: F64) -> Vector {
+pub fn Layout.go_back_spot(self, x: F64) -> Vector {
   claim if @is_ordinary() and x.abs() <= 1e9 { @progress(result.x) <= @progress(x) }
 
   proof progress_starts_at_nest(self, x)

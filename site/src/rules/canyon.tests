@@ -15,16 +15,17 @@ expect layout.hint_at(99.0) == ""
 expect layout.hint_at(599.0) == "Flap."
 expect layout.hint_at(600.0) == "Kick."
 
-test "a chick climbs out of the river on the last ledge that it passed, and never on the goal" {
-  expect layout.perch_behind(390.0) == Vector { x: 0.0, y: 324.0 }
-  expect layout.perch_behind(550.0) == Vector { x: 450.0, y: 124.0 }
-  expect layout.perch_behind(950.0) == Vector { x: 450.0, y: 124.0 }
+test "a chick climbs out of the river on the last ledge that it reached, and never on the goal" {
+  expect layout.climb_out_spot(390.0) == Vector { x: 0.0, y: 324.0 }
+  expect layout.climb_out_spot(400.0) == Vector { x: 450.0, y: 124.0 }
+  expect layout.climb_out_spot(550.0) == Vector { x: 450.0, y: 124.0 }
+  expect layout.climb_out_spot(950.0) == Vector { x: 450.0, y: 124.0 }
 }
 
 test "a chick goes back to a ledge only once it's past the far edge, and never to the goal" {
-  for x in [-100.0, 390.0, 450.0, 500.0] { expect layout.perch_passed(x) == layout.start() }
+  for x in [-100.0, 390.0, 450.0, 500.0] { expect layout.go_back_spot(x) == layout.start() }
   for x in [500.1, 990.0] {
-    expect layout.perch_passed(x) == Vector { x: 450.0, y: 124.0 }
+    expect layout.go_back_spot(x) == Vector { x: 450.0, y: 124.0 }
   }
 }
 

@@ -85,7 +85,7 @@ pub fn Flight.press(edit self, button: Button) -> Stroke? {
   if @held.has(button) { return none }
   before = @chick.body
   @chick.flap()
-  stroke = record(:flap, before, @chick.body, @ticks)
+  stroke = measure_stroke(:flap, before, @chick.body, @ticks)
   @held.add(button)
   @strokes.push(stroke)
   stroke
@@ -122,7 +122,7 @@ pub fn Flight.release(edit self, button: Button) -> Stroke? {
   if not @held.has(button) { return none }
   before = @chick.body
   move: Move = if @chick.kick(@rocks) is some(contact) { :spring(contact.point) } else { :swing }
-  stroke = record(move, before, @chick.body, @ticks)
+  stroke = measure_stroke(move, before, @chick.body, @ticks)
   @held.swap_remove(button)
   @strokes.push(stroke)
   stroke
@@ -134,7 +134,7 @@ pub fn Flight.go_back(edit self) -> Bool {
   claim result == not old @is_swimming()
   claim if not result { identical(self, old self) }
   claim if result {
-    identical(@chick.body, Body { position: @layout.perch_passed(from) })
+    identical(@chick.body, Body { position: @layout.go_back_spot(from) })
       and @chick.puff == 1.0
       and @jumps == old @jumps + [Jump { ticks: @ticks, strokes: @strokes.size }]
   }
@@ -149,7 +149,7 @@ pub fn Flight.go_back(edit self) -> Bool {
   }
 
   if @is_swimming() { return false }
-  @chick.body = Body { position: @layout.perch_passed(@chick.body.position.x) }
+  @chick.body = Body { position: @layout.go_back_spot(@chick.body.position.x) }
   @chick.puff = 1.0
   @chick.is_standing = true
   @jumps.push(Jump { ticks: @ticks, strokes: @strokes.size })
@@ -176,7 +176,7 @@ spec fn changes_only_by_stroke(before: Flight, after: Flight) -> Bool {
     and identical(after.chick.body.position, before.chick.body.position)
 }
 
-fn record(move: Move, before: Body, after: Body, ticks: Size) -> Stroke {
+fn measure_stroke(move: Move, before: Body, after: Body, ticks: Size) -> Stroke {
   Stroke { move, millijoules: work_between(before, after), ticks, position: after.position }
 }
 
@@ -252,7 +252,7 @@ fn Flight.swim(edit self) -> List<Happening> {
 
   if @ticks_in_water < ticks_to_climb_out { return [] }
   @ticks_in_water = 0
-  @chick.body = Body { position: @layout.perch_behind(@chick.body.position.x) }
+  @chick.body = Body { position: @layout.climb_out_spot(@chick.body.position.x) }
   @chick.rest(1.0)
   [:climbed_out]
 }

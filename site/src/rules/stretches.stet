@@ -45,11 +45,11 @@ fn first_hop() -> Layout {
       ledge(6500, 7000, 400),
     ],
     goal: goal(8000, 190),
-    feathers: trail((300, 530), (900, 400), 4)
-      + trail((2200, 220), (3900, 220), 4)
-      + trail((4800, 200), (5300, 200), 2)
-      + trail((6220, 300), (6480, 520), 3)
-      + trail((7300, 480), (7800, 360), 3),
+    feathers: feather_row((300, 530), (900, 400), 4)
+      + feather_row((2200, 220), (3900, 220), 4)
+      + feather_row((4800, 200), (5300, 200), 2)
+      + feather_row((6220, 300), (6480, 520), 3)
+      + feather_row((7300, 480), (7800, 360), 3),
     hints: [
       hint(-500, "Hold, and then let go to spring off the ledge."),
       hint(170, "Press and hold to spread your wings and glide."),
@@ -71,11 +71,11 @@ fn stones() -> Layout {
       ledge(7900, 8080, 70), ledge(8400, 8580, 70), ledge(8900, 9080, 90),
     ],
     goal: goal(9450, 120),
-    feathers: trail((1020, 220), (2530, 190), 4)
-      + trail((3800, 320), (4200, 260), 3)
-      + trail((4640, 170), (6140, 220), 4)
-      + trail((6900, 380), (7300, 300), 3)
-      + trail((7750, 180), (9260, 190), 4),
+    feathers: feather_row((1020, 220), (2530, 190), 4)
+      + feather_row((3800, 320), (4200, 260), 3)
+      + feather_row((4640, 170), (6140, 220), 4)
+      + feather_row((6900, 380), (7300, 300), 3)
+      + feather_row((7750, 180), (9260, 190), 4),
     hints: [
       hint(-500, "Holding coils your legs. Let go on each stone."),
       hint(3100, "For a longer leap, wait a blink after the spring, and then press."),
@@ -90,12 +90,12 @@ fn long_water() -> Layout {
     ledges: [ledge(2700, 3100, 90), ledge(5500, 5900, 330), ledge(8300, 8600, 80)],
     goal: goal(10_500, 300),
     thermals: [1500.0, 4000.0, 5100.0, 7400.0, 9700.0],
-    feathers: trail((500, 640), (1100, 450), 3)
-      + trail((1850, 640), (2450, 450), 3)
-      + trail((4300, 430), (4800, 280), 3)
-      + trail((6200, 480), (6900, 270), 3)
-      + trail((7750, 480), (8650, 200), 4)
-      + trail((9950, 440), (10_300, 400), 2),
+    feathers: feather_row((500, 640), (1100, 450), 3)
+      + feather_row((1850, 640), (2450, 450), 3)
+      + feather_row((4300, 430), (4800, 280), 3)
+      + feather_row((6200, 480), (6900, 270), 3)
+      + feather_row((7750, 480), (8650, 200), 4)
+      + feather_row((9950, 440), (10_300, 400), 2),
     hints: [
       hint(-500, "Keep your wings spread in the rising air, and it will carry you up."),
       hint(3100, "To stretch a glide, let go for a blink and press again."),
@@ -113,11 +113,11 @@ fn stair() -> Layout {
       ledge(6050, 6300, 350), ledge(6600, 7100, 180), ledge(7300, 7700, 400),
     ],
     goal: goal(7900, 640),
-    feathers: trail((480, 290), (1680, 690), 3)
-      + trail((2550, 640), (3250, 470), 4)
-      + trail((3930, 420), (4490, 760), 2)
-      + trail((5300, 730), (6450, 420), 4)
-      + trail((7230, 460), (7830, 700), 2),
+    feathers: feather_row((480, 290), (1680, 690), 3)
+      + feather_row((2550, 640), (3250, 470), 4)
+      + feather_row((3930, 420), (4490, 760), 2)
+      + feather_row((5300, 730), (6450, 420), 4)
+      + feather_row((7230, 460), (7830, 700), 2),
     hints: [
       hint(-500, "Kicking at a wall scrambles up it. Landing gets your puff back."),
       hint(2300, ""),
@@ -138,12 +138,12 @@ fn teeth() -> Layout {
       ledge(7400, 7520, 340), ledge(8750, 8950, 310),
     ],
     goal: goal(9650, 200),
-    feathers: trail((1100, 190), (1550, 190), 3)
-      + trail((2300, 370), (2300, 370), 1)
-      + trail((3200, 170), (4200, 170), 4)
-      + trail((5950, 270), (6700, 250), 4)
-      + trail((7460, 210), (8070, 400), 2)
-      + trail((8850, 180), (9400, 260), 2),
+    feathers: feather_row((1100, 190), (1550, 190), 3)
+      + feather_row((2300, 370), (2300, 370), 1)
+      + feather_row((3200, 170), (4200, 170), 4)
+      + feather_row((5950, 270), (6700, 250), 4)
+      + feather_row((7460, 210), (8070, 400), 2)
+      + feather_row((8850, 180), (9400, 260), 2),
     hints: [
       hint(-500, "To drop quickly, let go and leave your wings folded."),
       hint(1800, ""),
@@ -165,12 +165,12 @@ fn veils() -> Layout {
     goal: goal(10_700, 160),
     thermals: [3750.0, 5450.0, 8800.0],
     waterfalls: [750.0, 2500.0, 4200.0, 5850.0, 6100.0, 7750.0, 9200.0, 10_250.0],
-    feathers: trail((450, 630), (1050, 470), 3)
-      + trail((1830, 240), (2700, 240), 3)
-      + trail((3950, 560), (4450, 460), 3)
-      + trail((5650, 680), (6250, 380), 3)
-      + trail((7020, 220), (7950, 220), 3)
-      + trail((9000, 480), (10_450, 300), 3),
+    feathers: feather_row((450, 630), (1050, 470), 3)
+      + feather_row((1830, 240), (2700, 240), 3)
+      + feather_row((3950, 560), (4450, 460), 3)
+      + feather_row((5650, 680), (6250, 380), 3)
+      + feather_row((7020, 220), (7950, 220), 3)
+      + feather_row((9000, 480), (10_450, 300), 3),
   }
 }
 
@@ -187,13 +187,13 @@ fn eyrie() -> Layout {
     goal: goal(11_500, 740),
     thermals: [3700.0, 7600.0, 8950.0, 11_230.0],
     waterfalls: [900.0, 5150.0, 8000.0],
-    feathers: trail((450, 570), (1150, 330), 3)
-      + trail((1720, 250), (2740, 200), 3)
-      + trail((3900, 480), (4200, 580), 2)
-      + trail((4950, 540), (5500, 280), 3)
-      + trail((6090, 180), (6600, 190), 2)
-      + trail((8200, 330), (8700, 260), 3)
-      + trail((9850, 390), (11_400, 790), 4),
+    feathers: feather_row((450, 570), (1150, 330), 3)
+      + feather_row((1720, 250), (2740, 200), 3)
+      + feather_row((3900, 480), (4200, 580), 2)
+      + feather_row((4950, 540), (5500, 280), 3)
+      + feather_row((6090, 180), (6600, 190), 2)
+      + feather_row((8200, 330), (8700, 260), 3)
+      + feather_row((9850, 390), (11_400, 790), 4),
   }
 }
 
@@ -208,7 +208,7 @@ fn goal(left: Int, height: Int) -> Ledge { ledge(left, left + 3000, height) }
 fn hint(x: Int, text: Str) -> Hint { Hint { x: F64(x), text } }
 
 // Feathers that are evenly spaced along a line.
-fn trail(from: (Int, Int), to: (Int, Int), count: Size) -> List<Vector> {
+fn feather_row(from: (Int, Int), to: (Int, Int), count: Size) -> List<Vector> {
   start = Vector { x: F64(from.0), y: F64(from.1) }
   end = Vector { x: F64(to.0), y: F64(to.1) }
   List.filled_by(count, i => start + (end - start) * (F64(i) / F64(max(count - 1, 1))))
