@@ -7,7 +7,10 @@
   --lion: #ffbe5c;
   --cream: #fff6e6;
   --faint: #dccbd0;
+  --salmon: #ff9d8f;
+  --ink: #33202b; /* For words on a light color. */
   --glass: rgb(38 22 44 / 0.84);
+  --solid-glass: #38273e; /* For a part of a card that something scrolls behind. */
   --font-heading: "Iowan Old Style", "Palatino Linotype", Palatino, Georgia, serif;
   --radius: 12px;
 }
@@ -95,7 +98,7 @@ h1, p, dl, dd { margin: 0 }
   font-weight: 600;
 }
 
-.facts .triumph { background: var(--lion); color: #33202b }
+.facts .triumph { background: var(--lion); color: var(--ink) }
 
 .controls { display: grid; gap: 0.7rem }
 .controls div { display: grid; grid-template-columns: 5rem 1fr; align-items: baseline }
@@ -107,13 +110,13 @@ h1, p, dl, dd { margin: 0 }
   padding: 0.8rem;
   border-radius: 999px;
   background: var(--cream);
-  color: #33202b;
+  color: var(--ink);
   font-size: 1.05rem;
   font-weight: 600;
   text-align: center;
 }
 
-.prompt kbd { border: 0; background: #33202b; color: var(--cream); font: inherit; padding: 0.1em 0.5em }
+.prompt kbd { border: 0; background: var(--ink); color: var(--cream); font: inherit; padding: 0.1em 0.5em }
 
 .pair { display: grid; grid-template-columns: 2fr 3fr; gap: 0.5rem }
 .pair .prompt { padding-inline: 0.4rem; white-space: normal }

@@ -18,5 +18,11 @@
   /* The buttons stay in sight while the rest scrolls behind them, which it couldn't in a grid. */
   section.sheet { display: flex; flex-direction: column }
   section > * { flex: none }
-  .pair { position: sticky; bottom: 0; background: #38273e; box-shadow: 0 0.9rem 0 1.25rem #38273e }
+
+  .pair {
+    position: sticky;
+    bottom: 0;
+    background: var(--solid-glass);
+    box-shadow: 0 0.9rem 0 1.25rem var(--solid-glass);
+  }
 }

@@ -20,8 +20,8 @@
 .readout strong { font: 700 1.1rem var(--font-heading) }
 .readout progress { flex: 1; min-width: 2rem; background: rgb(255 255 255 / 0.2) }
 .readout p { display: flex; gap: 0.3rem; align-items: center; font-size: 1rem }
-.readout b { padding: 0 0.45em; border-radius: 8px; background: var(--lion); color: #33202b }
-.late { color: #ff9d8f; font-weight: 700 }
+.readout b { padding: 0 0.45em; border-radius: 8px; background: var(--lion); color: var(--ink) }
+.late { color: var(--salmon); font-weight: 700 }
 
 /* This and .foot keep their height as words come and go, so that the camera doesn't jump. */
 .advice {
@@ -37,7 +37,7 @@
   border-radius: 14px;
   background: var(--cream);
   box-shadow: 0 4px 18px rgb(30 10 30 / 0.25);
-  color: #33202b;
+  color: var(--ink);
   font-size: 1.1rem;
   font-weight: 600;
   line-height: 1.5;
@@ -62,13 +62,13 @@
   padding: 0.1rem 0.9rem;
   border-radius: 999px;
   background: var(--eagle);
-  color: #33202b;
+  color: var(--ink);
   font: italic 700 1.15rem / 1.4 var(--font-heading);
   animation: appear 0.2s ease-out;
 }
 
 .rhythm.bounding { background: var(--lion) }
-.rhythm.flailing, .rhythm.puffed { background: #ff9d8f }
+.rhythm.flailing, .rhythm.puffed { background: var(--salmon) }
 
 .effort {
   display: grid;

@@ -5,7 +5,12 @@ header { display: flex; gap: 0.8rem; align-items: center }
 header p { flex: 1; color: var(--faint) }
 header .prompt { padding: 0.5rem 1.4rem }
 
-.races :global(:is(th, td)) { padding: 0.3rem 0.5rem; background: #38273e; color: var(--cream) }
+.races :global(:is(th, td)) {
+  padding: 0.3rem 0.5rem;
+  background: var(--solid-glass);
+  color: var(--cream);
+}
+
 .races :global(td) { height: auto }
 .races :global(tr) { --row-background: transparent }
 
@@ -15,7 +20,7 @@ header .prompt { padding: 0.5rem 1.4rem }
   min-height: 2.5rem;
   padding: 0.2rem 0.5rem;
   background: var(--cream);
-  color: #33202b;
+  color: var(--ink);
   font-weight: 600;
   line-height: 1.15;
   white-space: normal;
