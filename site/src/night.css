@@ -1,3 +1,5 @@
+.facts .triumph { background: var(--lion); color: var(--ink) }
+
 .growth { display: grid; grid-template-columns: 1fr 1fr; gap: 0.6rem }
 .growth > :global(:nth-child(-n + 2)) { grid-column: 1 / -1 }
 .growth > :first-child { color: var(--faint) }
