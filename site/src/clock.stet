@@ -17,5 +17,5 @@ pub fn advance(seconds: F64) {
 
   // A flight's last frame is shown as a flight, so the phase only changes afterward.
   show.frame(seconds, @spare_seconds)
-  game.move_on(seconds)
+  game.change_phase_if_due(seconds)
 }

@@ -158,8 +158,7 @@ task pause_when_away {
   }
 }
 
-// Whether anything is flying. Once the player's flight has been ended, its rivals fly on as they
-// fade.
+// Whether anything is flying. After the player's flight, the rivals fly on while they fade.
 pub fn is_ticking() -> Bool {
   match @phase {
     :flying => @flight.outcome() is none
@@ -185,8 +184,8 @@ fn step_rivals() {
   for edit rival in @rivals { rival.replay.step() }
 }
 
-// After each frame, this goes on to the next phase if the flight, or the lull after a race, is over.
-pub fn move_on(seconds: F64) {
+// A flight, or the lull after a race, may have ended in the frame that took these seconds.
+pub fn change_phase_if_due(seconds: F64) {
   match @phase {
     :flying if @flight.outcome() is not none => count_and_end_flight()
     :finishing => if @lull.pass(seconds) { @phase = :finished }

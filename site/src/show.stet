@@ -10,7 +10,10 @@ import ./sound
 // The saved day takes the place of this before the first frame.
 pub var scene = Scene(Flight(Stretch.first_hop.layout(), Build {}), measure_screen(), 0)
 
-pub fn new_flight() { @scene = Scene(game.flight, measure_screen(), Int(game.stretch)) }
+pub fn new_flight() {
+  @scene = Scene(game.flight, measure_screen(), Int(game.stretch))
+}
+
 pub fn homecoming() { @scene.go_home(game.flight.layout, measure_screen()) }
 pub fn jump() { @scene.show_jump(game.flight, measure_screen()) }
 
